@@ -1,0 +1,50 @@
+type SmallSide = Int where 1 <= it <= 5
+
+fn pam(fields: Str, raster: Str) -> Text { "P7\n{fields}\nENDHDR\n{raster}" }
+
+test "a header that was written reads back, whatever the pixels look like" (
+  form: Form,
+  width: SmallSide,
+  height: SmallSide,
+  max_sample: MaxSample,
+) {
+  shape = Shape { form, width, height, max_sample }
+  raster = List.filled(shape.raster_size(), each(u8(0), '\n', ' ', '#', '7'))
+  file = concat([header(shape), raster])
+  expect parse(file) == Picture { shape, raster }
+}
+
+test "comments and extra blanks are skipped" {
+  expect parse("P6 # by hand\r\n# twice\n 2\t1 #\n255#last\nabcdef") == Picture {
+    shape: Shape { form: :ppm, width: 2, height: 1, max_sample: 255 },
+    raster: "abcdef",
+  }
+
+  file =
+    pam("# note\n\nHEIGHT  1\n WIDTH 1 \r\nMAXVAL 256\nDEPTH 2\nTUPLTYPE GRAYSCALE_ALPHA", "abcd")
+  expect parse(file).shape == Shape { form: :gray_alpha, width: 1, height: 1, max_sample: 256 }
+}
+
+test "a PAM file with no tuple type is known by its depth" {
+  expect parse(pam("WIDTH 1\nHEIGHT 1\nDEPTH 4\nMAXVAL 255", "abcd")).shape.form == :rgb_alpha
+  expect parse(pam("WIDTH 1\nHEIGHT 1\nDEPTH 1\nMAXVAL 255", "a")).shape.form == :gray
+}
+
+test "each kind of bad picture is refused for its own reason" {
+  expect parse(each("", "P", "P3 1 1 255 0 0 0", "GIF89a")) fails :unknown_format
+  expect parse(each("P5", "P5 1 1 255", "P5 1 -1 255 a", "P5 1 1 255xa")) fails :bad_header
+  expect parse(each("P5 0 1 255 ", "P5 1 16777217 255 ")) fails :bad_side
+  expect parse(each("P5 1 1 0 a", "P5 1 1 65536 aa")) fails :bad_max_sample
+  expect parse("P6 16777216 16777216 65535 a") fails :missing_pixels
+  expect parse("P5 1 1 255 ab") fails :trailing_bytes
+}
+
+test "a bad PAM header is refused" {
+  fields = "WIDTH 1\nHEIGHT 1\nMAXVAL 255"
+  expect parse("P7\n{fields}\nDEPTH 1\n") fails :bad_header
+  expect parse(pam(fields, "a")) fails :bad_header
+  expect parse(pam("{fields}\nDEPTH 1\nGAMMA 2", "a")) fails :bad_header
+  expect parse(pam("{fields}\nDEPTH 5", "abcde")) fails :bad_tuple_type
+  expect parse(pam("{fields}\nDEPTH 4\nTUPLTYPE RGB", "abcd")) fails :bad_tuple_type
+  expect parse(pam("{fields}\nDEPTH 4\nTUPLTYPE CMYK", "abcd")) fails :bad_tuple_type
+}
