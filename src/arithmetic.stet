@@ -1,0 +1,91 @@
+// A binary arithmetic coder with a 32-bit interval and no carries.
+//
+// Each bit narrows the interval to the part that stands for it. Whenever both ends have the same
+// top byte, that byte is settled, and is shifted out.
+
+// The chance that a bit is true, in 65,536ths. Even 0 leaves a true bit some room.
+pub type Chance = u16
+
+// The model is written once, against this trait, so packing and unpacking can't drift apart.
+pub trait Coder {
+  // An encoder writes `bit` and returns it. A decoder ignores `bit`, and returns the one it reads.
+  code(edit self, chance: Chance, bit: Bool) -> Bool
+}
+
+// Both ends are inclusive.
+type Interval { low: u32 = 0, high: u32 = 0xffff_ffff } where low <= high
+
+// The last value that stands for a true bit.
+inline fn Interval.split(self, chance: Chance) -> u32 {
+  claim @low <= result <= @high
+
+  // Both bits have room, so a wrong prediction costs space and never a pixel.
+  claim if @low < @high { result < @high }
+
+  @low + u32((u64(@high - @low) * u64(chance)) >> 16)
+}
+
+inline fn Interval.narrow(edit self, split: u32, bit: Bool) {
+  require @low <= split < @high
+
+  if bit { @high = split } else { @low = split + 1 }
+}
+
+inline fn Interval.is_top_byte_settled(self) -> Bool { (@low ^ @high) >> 24 == 0 }
+
+inline fn Interval.shift(edit self) -> u8 {
+  require @is_top_byte_settled()
+
+  settled = u8(@low >> 24)
+  (@low, @high) = (@low <<% 8, (@high <<% 8) | 0xff)
+  settled
+}
+
+pub type Encoder { interval: Interval, output: List<u8> } where interval.low < interval.high
+
+pub fn Encoder.new() -> Encoder { Encoder { interval: Interval {}, output: [] } }
+
+pub Encoder is Coder {
+  inline fn code(edit self, chance: Chance, bit: Bool) -> Bool {
+    @interval.narrow(@interval.split(chance), bit)
+    while @interval.is_top_byte_settled() { @output.push(@interval.shift()) }
+    bit
+  }
+}
+
+// One more byte is enough to point inside the interval, since a decoder supplies zeros after it.
+pub fn Encoder.finish(take self) -> List<u8> {
+  var output = take @output
+  output.push(u8(@interval.high >> 24))
+  output
+}
+
+// A decoder holds four bytes at a time, so it ends this far past its input's last byte.
+const lookahead = 3
+
+pub type Decoder { interval: Interval, value: u32, input: [u8], position: Size }
+  where interval.low < interval.high
+
+pub fn Decoder.new(input: [u8]) -> Decoder {
+  var value = u32(0)
+  for at in 0..=lookahead { value = (value <<% 8) | u32(input.get(at) else 0) }
+  Decoder { interval: Interval {}, value, input, position: lookahead + 1 }
+}
+
+pub Decoder is Coder {
+  inline fn code(edit self, chance: Chance, _bit: Bool) -> Bool {
+    split = @interval.split(chance)
+    bit = @value <= split
+    @interval.narrow(split, bit)
+    while @interval.is_top_byte_settled() {
+      _ = @interval.shift()
+      @value = (@value <<% 8) | u32(@input.get(@position) else 0)
+      @position += 1
+    }
+
+    bit
+  }
+}
+
+// This is 0 once all the encoder's bits have been read, and negative if the input was too short.
+pub fn Decoder.bytes_left(self) -> Int { @input.size + lookahead - @position }
