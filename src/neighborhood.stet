@@ -1,0 +1,51 @@
+// The pixels near the one being coded, and the pattern of equalities among them.
+//
+// Neighbors are named by the compass: `w` is to the left, `n` is above, and `nn` is two above.
+import arrays
+import ./picture { Side }
+
+// How far a neighbor can be, up or to either side.
+const reach = 4
+
+// The row being coded and the rows just above it. It's all of a picture that a decoder holds.
+// Each row has a margin on both sides, and anything outside the picture counts as color 0.
+pub type Window { pub readonly width: Side, rows: [List<u32>; reach + 1] }
+
+pub fn Window.new(width: Side) -> Window {
+  Window { width, rows: arrays.filled_by(_ => List.filled(width + 2 * reach, u32(0))) }
+}
+
+// Moves down a row. The new row has stale colors until they're set.
+pub fn Window.advance(edit self) { @rows.rotate_right(1) }
+
+pub fn Window.row(self) -> [u32] { @rows[0][reach..reach + @width] }
+
+pub fn Window.set_row(edit self, colors: [u32]) {
+  @rows[0][reach..reach + @width].copy_from(colors)
+}
+
+pub inline fn Window.set(edit self, x: Size, color: u32) { @rows[0][x + reach] = color }
+
+pub inline fn Window.at(self, x: Int, up: Size) -> u32 { @rows[up][x + reach] }
+
+pub data Neighborhood<n> {
+  colors: [u32; n],
+  pattern: u8,  // Each bit says whether one pair of neighbors is equal.
+}
+
+pub const narrow_size = 6
+
+pub inline fn Window.narrow(self, x: Size) -> Neighborhood<narrow_size> {
+  (w, ww) = (@at(x - 1, 0), @at(x - 2, 0))
+  (nw, n, ne, nn) = (@at(x - 1, 1), @at(x, 1), @at(x + 1, 1), @at(x, 2))
+  Neighborhood {
+    colors: [w, n, ne, nw, ww, nn],
+    pattern: bits([w == n, w == nw, w == ne, n == nw, n == ne, nw == ne, w == ww, n == nn]),
+  }
+}
+
+inline fn bits(flags: [Bool; 8]) -> u8 {
+  var packed = u8(0)
+  for i in 0..8 { packed |= u8(Int(flags[i]) << i) }
+  packed
+}
