@@ -1,0 +1,47 @@
+// Codes a color that wasn't among a pixel's candidates, by its place in the palette.
+import ./arithmetic { Coder }
+import ./estimate { Estimate }
+
+pub type ColorCount = Int where 1 <= it <= 1 << 32
+
+// A number's bits are coded from the top, each by an estimate for the bits above it. In a huge
+// palette only this many get one, and the rest are taken to be even.
+const learned_bits = 16
+const even_chance = 32768
+
+pub type Escape {
+  color_count: ColorCount,
+  colors_seen: Size,
+  is_new: Estimate,
+  tree: List<Estimate>,
+}
+
+pub fn Escape.new(color_count: ColorCount) -> Escape {
+  tree = List.filled(1 << min((color_count - 1).bit_width(), learned_bits), Estimate.new())
+
+  // Color 0 surrounds the picture, so it counts as seen from the start.
+  Escape { color_count, colors_seen: 1, is_new: Estimate.new(), tree }
+}
+
+// A damaged file can make this return a number that's outside the palette.
+pub fn Escape.code(edit self, edit coder: any Coder, color: u32) -> u32 {
+  if @colors_seen < @color_count and @is_new.code(edit coder, color == @colors_seen) {
+    @colors_seen += 1
+    return u32(@colors_seen - 1)
+  }
+
+  width = (@color_count - 1).bit_width()
+  var node = 1  // The bits so far, after a leading 1.
+  for place in reverse 0..width {
+    bit = (color >> place) & 1 == 1
+    coded = if node < @tree.size {
+      @tree[node].code(edit coder, bit)
+    } else {
+      coder.code(even_chance, bit)
+    }
+
+    node = 2 * node + Int(coded)
+  }
+
+  u32(node - (1 << width))
+}

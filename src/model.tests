@@ -1,0 +1,34 @@
+import ./arithmetic { Decoder, Encoder }
+
+type FewColors = u32 where it < 4
+
+fn encoded(rows: [List<u32>], color_count: ColorCount) -> List<u8> {
+  var model = Model.new(rows[0].size, color_count), encoder = Encoder.new()
+  for row in rows {
+    model.start_row(row[..])
+    model.code_span(edit encoder, 0, row.size)
+  }
+
+  encoder.finish()
+}
+
+fn drawn(side: Side, color: fn(Int, Int) -> Int) -> List<List<u32>> {
+  List.filled_by(side, y => List.filled_by(side, x => u32(color(x, y))))
+}
+
+test "rows come back as they were" (pixels: [FewColors; 49]) {
+  rows = drawn(7, (x, y) => pixels[7 * y + x])
+  bytes = encoded(rows, 4)
+  var model = Model.new(7, 4), decoder = Decoder.new(bytes)
+  for row in rows {
+    model.start_row(none)
+    model.code_span(edit decoder, 0, 7)
+    expect model.row() == row
+  }
+}
+
+test "the pattern of equalities predicts stripes in any direction" {
+  expect encoded(drawn(64, (x, _) => x / 3 % 4), 4).size < 40
+  expect encoded(drawn(64, (_, y) => y / 3 % 4), 4).size < 40
+  expect encoded(drawn(64, (x, y) => (x + y) / 3 % 4), 4).size < 80
+}
