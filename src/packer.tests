@@ -1,0 +1,72 @@
+import random
+import ./picture { Form, MaxSample, Shape }
+
+type SmallSide = Int where 1 <= it <= 20
+
+fn gray(width: Int, height: Int) -> Shape { Shape { form: :pgm, width, height, max_sample: 255 } }
+
+fn unpacked(contents: Contents) -> List<u8> {
+  var raster = List<u8>()
+  unpack(contents, row => raster.extend(row))
+  raster
+}
+
+fn expect_round_trip(shape: Shape, raster: [u8]) {
+  file = pack(Picture { shape, raster })
+  contents = container.read(file)
+  expect contents.shape == shape and unpacked(contents) == raster
+}
+
+test "every pixel of any form of picture comes back" (
+  form: Form,
+  width: SmallSide,
+  height: SmallSide,
+  max_sample: MaxSample,
+  largest_byte: u8,
+  seed: u64,
+) {
+  shape = Shape { form, width, height, max_sample }
+  var rng = random.new(seed)
+  expect_round_trip(shape, List.filled_by(shape.raster_size(), _ => {
+    u8(rng.below(Int(largest_byte) + 1))
+  }))
+}
+
+test "the colors under full transparency come back" {
+  shape = Shape { form: :rgb_alpha, width: 2, height: 2, max_sample: 255 }
+  expect_round_trip(shape, [255, 0, 0, 0, 0, 255, 0, 0, 0, 0, 0, 0, 255, 0, 0, 255])
+}
+
+test "the check in pack notices a wrong pixel or shape" {
+  file = pack(Picture { shape: gray(2, 2), raster: [1, 2, 3, 4] })
+  expect not unpacks_to(file, Picture { shape: gray(2, 2), raster: [1, 2, 3, 5] })
+  expect not unpacks_to(file, Picture { shape: gray(4, 1), raster: [1, 2, 3, 4] })
+  expect not unpacks_to(file[1..], Picture { shape: gray(2, 2), raster: [1, 2, 3, 4] })
+}
+
+test "a body that's too short or too long is refused" {
+  file = pack(Picture { shape: gray(3, 3), raster: [1, 2, 3, 3, 1, 2, 1, 1, 3] })
+  contents = container.read(file)
+  longer = concat([contents.body, [0]])
+  expect unpacked(Contents { ..contents, body: longer }) fails Problem.bad_body
+  expect unpacked(Contents { ..contents, body: [] }) fails Problem.bad_body
+  expect unpacked(Contents { ..contents, shape: gray(300, 1 << 24) }) fails Problem.bad_body
+}
+
+// A checksum doesn't stop a forger, so the decoder has to stand up to any body.
+test "a forged body is refused, or gives only the palette's colors" (
+  width: SmallSide,
+  height: SmallSide,
+  body: List<u8>,
+) {
+  var rows = 0
+  unpack(Contents { shape: gray(width, height), colors: [1, 2, 3, 4, 5], body }, row => {
+    expect row.size == width and row.all(color => 1 <= color <= 5)
+    rows += 1
+  }) catch e {
+    expect e == Problem.bad_body
+    return
+  }
+
+  expect rows == height
+}
