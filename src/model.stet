@@ -23,8 +23,7 @@ pub fn Model.row(self) -> [u32] { @window.row() }
 // Codes the pixels `from..to` of the current row.
 pub fn Model.code_span(edit self, edit coder: any Coder, from: Size, to: Size) {
   for x in from..to {
-    color = @window.at(x, 0)
-    ranked = @narrow.code(edit coder, @window.narrow(x), color)
-    @window.set(x, ranked else @escape.code(edit coder, color))
+    color = @narrow.code(edit coder, edit @escape, @window.narrow(x), @window.at(x, 0))
+    @window.set(x, color)
   }
 }

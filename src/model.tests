@@ -32,3 +32,9 @@ test "the pattern of equalities predicts stripes in any direction" {
   expect encoded(drawn(64, (_, y) => y / 3 % 4), 4).size < 40
   expect encoded(drawn(64, (x, y) => (x + y) / 3 % 4), 4).size < 80
 }
+
+test "a repeated tile costs little after its first time, though no neighbor has its colors" {
+  tile = encoded(drawn(8, (x, y) => 8 * y + x), 64)
+  tiled = encoded(drawn(64, (x, y) => 8 * (y % 8) + x % 8), 64)
+  expect tiled.size < tile.size + 100
+}

@@ -2,6 +2,7 @@
 //
 // Neighbors are named by the compass: `w` is to the left, `n` is above, and `nn` is two above.
 import arrays
+import ./history { key_of }
 import ./picture { Side }
 
 // How far a neighbor can be, up or to either side.
@@ -31,6 +32,8 @@ pub inline fn Window.at(self, x: Int, up: Size) -> u32 { @rows[up][x + reach] }
 pub data Neighborhood<n> {
   colors: [u32; n],
   pattern: u8,  // Each bit says whether one pair of neighbors is equal.
+  whole_key: u64,  // A hash of all the colors.
+  core_key: u64,  // A hash of the few that matter most, for when the whole hasn't been seen before.
 }
 
 pub const narrow_size = 6
@@ -41,6 +44,8 @@ pub inline fn Window.narrow(self, x: Size) -> Neighborhood<narrow_size> {
   Neighborhood {
     colors: [w, n, ne, nw, ww, nn],
     pattern: bits([w == n, w == nw, w == ne, n == nw, n == ne, nw == ne, w == ww, n == nn]),
+    whole_key: key_of([w, n, ne, nw, ww, nn]),
+    core_key: key_of([w, n]),
   }
 }
 

@@ -4,15 +4,22 @@
 import arrays
 import ./arithmetic { Coder }
 import ./candidates { Candidates }
+import ./escape { Escape }
 import ./estimate { Estimate }
+import ./history { Followers, History }
 import ./neighborhood { Neighborhood }
 
 const pattern_count = 256
+
+// How many candidates the two histories propose, ahead of the neighbors.
+const recalled_count = 4
 
 // A ranker is for neighborhoods of n pixels.
 pub type Ranker<n> {
   // For each pattern of equalities, the order in which the neighbors are proposed.
   orders: List<[u8; n]>,
+  whole_history: History,
+  core_history: History,
   by_pattern: List<Estimate>,
 }
 
@@ -20,23 +27,47 @@ pub fn Ranker.new<n>() -> Ranker<n> {
   first_order: [u8; n] = arrays.filled_by(i => u8(i))
   Ranker {
     orders: List.filled(pattern_count, first_order),
-    by_pattern: List.filled(pattern_count * n, Estimate.new()),
+    whole_history: History.new(),
+    core_history: History.new(),
+    by_pattern: List.filled(pattern_count * (recalled_count + n), Estimate.new()),
   }
 }
 
-// Returns the pixel's color, or none if it wasn't a candidate. A decoder ignores `color`.
+// Codes one pixel and returns its color. A decoder ignores `color`.
 pub inline fn Ranker.code<n>(
+  edit self,
+  edit coder: any Coder,
+  edit escape: Escape,
+  around: Neighborhood<n>,
+  color: u32,
+) -> u32 {
+  coded = @code_rank(edit coder, around, color) else escape.code(edit coder, color)
+  @whole_history.learn(around.whole_key, coded)
+  @core_history.learn(around.core_key, coded)
+  coded
+}
+
+// Returns the pixel's color, or none if it wasn't a candidate.
+inline fn Ranker.code_rank<n>(
   edit self,
   edit coder: any Coder,
   around: Neighborhood<n>,
   color: u32,
 ) -> u32? {
+  whole = @whole_history.followers(around.whole_key)
+  core = @core_history.followers(around.core_key)
   var candidates = Candidates.new()
-  for place in 0..n {
-    neighbor = @orders[around.pattern][place]
-    candidate = around.colors[neighbor]
+  for turn in 0..recalled_count + n {
+    place = turn - recalled_count
+    candidate = if place < 0 {
+      recalled(whole, core, turn) else continue
+    } else {
+      around.colors[@orders[around.pattern][place]]
+    }
+
     if not candidates.add(candidate) { continue }
-    if @by_pattern[Int(around.pattern) * n + neighbor].code(edit coder, candidate == color) {
+    edit estimate = @by_pattern[Int(around.pattern) * (recalled_count + n) + turn]
+    if estimate.code(edit coder, candidate == color) {
       // A neighbor that was right moves up a place for this pattern.
       if place > 0 { @orders[around.pattern].swap(place - 1, place) }
       return candidate
@@ -44,4 +75,11 @@ pub inline fn Ranker.code<n>(
   }
 
   none
+}
+
+// What followed this very neighborhood comes first, and then what followed its core.
+inline fn recalled(whole: Followers, core: Followers, turn: Size) -> u32? {
+  source = if turn < 2 { whole } else { core }
+  if source.record == 0 { return none }
+  if turn % 2 == 0 { source.latest } else { source.earlier }
 }

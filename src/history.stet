@@ -1,0 +1,57 @@
+// Remembers which colors followed each neighborhood before.
+//
+// It's a hash table with one neighborhood in each slot. A newcomer evicts whatever is there, so
+// memory stays fixed, and a collision only costs a worse guess.
+
+const slot_bits = 16
+
+// Whether the latest color was right on each of the last three visits, after a leading 1. It's 0
+// for a neighborhood that hasn't been seen.
+pub type Record = u8 where it < 16
+
+pub data Followers {
+  latest: u32 = 0,
+  earlier: u32 = 0,  // The last color that differed from `latest`, or else `latest` again.
+  record: Record = 0,
+  tag: u16 = 0,  // More bits of the key, to tell apart neighborhoods that share a slot.
+}
+
+pub type History { slots: List<Followers> } where slots.size == 1 << slot_bits
+
+pub fn History.new() -> History { History { slots: List.filled(1 << slot_bits, Followers {}) } }
+
+pub inline fn History.followers(self, key: u64) -> Followers {
+  found = @slots[slot_of(key)]
+  if found.tag == tag_of(key) { found } else { Followers {} }
+}
+
+pub inline fn History.learn(edit self, key: u64, color: u32) {
+  before = @followers(key)
+  is_repeat = before.latest == color
+  @slots[slot_of(key)] = if before.record == 0 {
+    Followers { latest: color, earlier: color, record: 1, tag: tag_of(key) }
+  } else {
+    outcomes = 2 * before.record + u8(Int(is_repeat))
+    Followers {
+      latest: color,
+      earlier: if is_repeat { before.earlier } else { before.latest },
+      record: if outcomes < 16 { outcomes } else { 8 + outcomes % 8 },
+      tag: before.tag,
+    }
+  }
+}
+
+// Folds one more number into a key. The top bits are the well-mixed ones.
+pub inline fn extend_key(key: u64, number: u32) -> u64 {
+  (key.rotate_left(23) +% u64(number) +% 1) *% 0x9e37_79b9_7f4a_7c15
+}
+
+pub inline fn key_of(colors: [u32]) -> u64 {
+  var key = u64(0)
+  for color in colors { key = extend_key(key, color) }
+  key
+}
+
+inline fn slot_of(key: u64) -> Size { Int(key >> (64 - slot_bits)) }
+
+inline fn tag_of(key: u64) -> u16 { u16.wrap(key >> (48 - slot_bits)) }
