@@ -16,6 +16,16 @@ pub data Followers {
   tag: u16 = 0,  // More bits of the key, to tell apart neighborhoods that share a slot.
 }
 
+pub const stance_count = 48
+
+// What the followers have to say about a candidate: where it stands, and how reliable they've been.
+pub inline fn Followers.stance(self, color: u32) -> Size {
+  claim result < stance_count
+
+  standing = if color == @latest { 0 } else if color == @earlier { 1 } else { 2 }
+  if @record == 0 { 0 } else { 3 * Int(@record) + standing }
+}
+
 pub type History { slots: List<Followers> } where slots.size == 1 << slot_bits
 
 pub fn History.new() -> History { History { slots: List.filled(1 << slot_bits, Followers {}) } }

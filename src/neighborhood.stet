@@ -29,11 +29,22 @@ pub inline fn Window.set(edit self, x: Size, color: u32) { @rows[0][x + reach] =
 
 pub inline fn Window.at(self, x: Int, up: Size) -> u32 { @rows[up][x + reach] }
 
+pub const pattern_count = 256
+
 pub data Neighborhood<n> {
   colors: [u32; n],
   pattern: u8,  // Each bit says whether one pair of neighbors is equal.
   whole_key: u64,  // A hash of all the colors.
   core_key: u64,  // A hash of the few that matter most, for when the whole hasn't been seen before.
+}
+
+pub const voter_count = 6
+
+// Each bit says whether one of the first few neighbors has this color.
+pub inline fn Neighborhood.votes_for<n>(self, color: u32) -> Size {
+  var votes = 0
+  for i in 0..voter_count { votes |= Int(@colors[i] == color) << i }
+  votes
 }
 
 pub const narrow_size = 6

@@ -5,11 +5,9 @@ import arrays
 import ./arithmetic { Coder }
 import ./candidates { Candidates }
 import ./escape { Escape }
-import ./estimate { Estimate }
 import ./history { Followers, History }
-import ./neighborhood { Neighborhood }
-
-const pattern_count = 256
+import ./judge { Judge }
+import ./neighborhood { Neighborhood, pattern_count }
 
 // How many candidates the two histories propose, ahead of the neighbors.
 const recalled_count = 4
@@ -20,7 +18,7 @@ pub type Ranker<n> {
   orders: List<[u8; n]>,
   whole_history: History,
   core_history: History,
-  by_pattern: List<Estimate>,
+  judge: Judge,
 }
 
 pub fn Ranker.new<n>() -> Ranker<n> {
@@ -29,7 +27,7 @@ pub fn Ranker.new<n>() -> Ranker<n> {
     orders: List.filled(pattern_count, first_order),
     whole_history: History.new(),
     core_history: History.new(),
-    by_pattern: List.filled(pattern_count * (recalled_count + n), Estimate.new()),
+    judge: Judge.new(),
   }
 }
 
@@ -65,9 +63,10 @@ inline fn Ranker.code_rank<n>(
       around.colors[@orders[around.pattern][place]]
     }
 
+    rank = candidates.size
     if not candidates.add(candidate) { continue }
-    edit estimate = @by_pattern[Int(around.pattern) * (recalled_count + n) + turn]
-    if estimate.code(edit coder, candidate == color) {
+    evidence = judge.evidence(around, whole, core, candidate, rank)
+    if @judge.code(edit coder, evidence, candidate == color) {
       // A neighbor that was right moves up a place for this pattern.
       if place > 0 { @orders[around.pattern].swap(place - 1, place) }
       return candidate
