@@ -60,6 +60,30 @@ pub inline fn Window.narrow(self, x: Size) -> Neighborhood<narrow_size> {
   }
 }
 
+// Whether every pixel that's known in the narrow neighborhoods of `from..to` has one color.
+pub inline fn Window.is_flat(self, from: Size, to: Size) -> Bool {
+  color = @at(from - 1, 0)
+  @at(from - 2, 0) == color
+    and is_all(@rows[1][from + reach - 1..to + reach + 1], color)
+    and is_all(@rows[2][from + reach..to + reach], color)
+}
+
+// Whether the pixels `from..to` of the current row all have this color.
+pub inline fn Window.is_filled(self, from: Size, to: Size, color: u32) -> Bool {
+  is_all(@rows[0][from + reach..to + reach], color)
+}
+
+pub inline fn Window.fill(edit self, from: Size, to: Size, color: u32) {
+  @rows[0][from + reach..to + reach].fill(color)
+}
+
+// This has no early exit, so that it can be vectorized.
+inline fn is_all(colors: [u32], color: u32) -> Bool {
+  var differences = u32(0)
+  for each in colors { differences |= each ^ color }
+  differences == 0
+}
+
 inline fn bits(flags: [Bool; 8]) -> u8 {
   var packed = u8(0)
   for i in 0..8 { packed |= u8(Int(flags[i]) << i) }

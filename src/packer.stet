@@ -20,7 +20,7 @@ fn encode(grid: Grid) -> List<u8> {
   var model = Model.new(grid.width, grid.colors.size), encoder = Encoder.new()
   for y in 0..grid.height {
     model.start_row(grid.row(y))
-    model.code_span(edit encoder, 0, grid.width)
+    model.code_row(edit encoder)
   }
 
   encoder.finish()
@@ -33,7 +33,7 @@ pub fn unpack<E>(contents: Contents, on_row: fn([u8]) fails E) fails E | Problem
   var raster = List<u8>()
   for _ in 0..shape.height {
     model.start_row(none)
-    model.code_span(edit decoder, 0, shape.width)
+    model.code_row(edit decoder)
     if decoder.bytes_left() < 0 { fail Problem.bad_body }
     palette.paint(model.row(), contents.colors, shape.color_size(), edit raster) catch _ {
       fail Problem.bad_body

@@ -31,15 +31,17 @@ pub fn Ranker.new<n>() -> Ranker<n> {
   }
 }
 
-// Codes one pixel and returns its color. A decoder ignores `color`.
+// Codes one pixel and returns its color. A decoder ignores `color`. If the caller has already
+// tried a color and found it wrong, that's `ruled_out`, and it has rank 0.
 pub inline fn Ranker.code<n>(
   edit self,
   edit coder: any Coder,
   edit escape: Escape,
   around: Neighborhood<n>,
+  ruled_out: u32?,
   color: u32,
 ) -> u32 {
-  coded = @code_rank(edit coder, around, color) else escape.code(edit coder, color)
+  coded = @code_rank(edit coder, around, ruled_out, color) else escape.code(edit coder, color)
   @whole_history.learn(around.whole_key, coded)
   @core_history.learn(around.core_key, coded)
   coded
@@ -50,11 +52,13 @@ inline fn Ranker.code_rank<n>(
   edit self,
   edit coder: any Coder,
   around: Neighborhood<n>,
+  ruled_out: u32?,
   color: u32,
 ) -> u32? {
   whole = @whole_history.followers(around.whole_key)
   core = @core_history.followers(around.core_key)
   var candidates = Candidates.new()
+  if ruled_out is some(first) { _ = candidates.add(first) }
   for turn in 0..recalled_count + n {
     place = turn - recalled_count
     candidate = if place < 0 {
