@@ -2,28 +2,47 @@
 import ./arithmetic { Coder }
 import ./escape { ColorCount, Escape }
 import ./estimate { Estimate }
-import ./neighborhood { Window, narrow_size }
+import ./neighborhood { Window, narrow_size, wide_size }
 import ./picture { Side }
 import ./ranker { Ranker }
+import ./regions { region_side }
 
 // Each of the first colors has its own estimates of whether a flat area goes on. The rest share.
 const flat_classes = 256
 
 pub type Model {
   window: Window,
+  // Which of the regions that the current row crosses use the wide neighborhood.
+  pub readonly is_wide: List<Bool>,
+  wide_flags: [Estimate; 4],
   flat_spans: [Estimate; flat_classes],
   flat_pixels: [Estimate; flat_classes],
   narrow: Ranker<narrow_size>,
+  wide: Ranker<wide_size>,
   escape: Escape,
 }
 
 pub fn Model.new(width: Side, color_count: ColorCount) -> Model {
   Model {
     window: Window.new(width),
+    is_wide: List.filled(regions.count_along(width), false),
+    wide_flags: [Estimate.new(); 4],
     flat_spans: [Estimate.new(); flat_classes],
     flat_pixels: [Estimate.new(); flat_classes],
     narrow: Ranker.new(),
+    wide: Ranker.new(),
     escape: Escape.new(color_count),
+  }
+}
+
+// Codes which regions are wide, before the first row that crosses them. A decoder passes none.
+pub fn Model.code_regions(edit self, edit coder: any Coder, is_wide: [Bool]?) {
+  var left = false
+  for column, edit flag in @is_wide {
+    // Until it's overwritten, the flag is that of the region above.
+    context = 2 * Int(left) + Int(flag)
+    flag = @wide_flags[context].code(edit coder, is_wide is some(known) and known[column])
+    left = flag
   }
 }
 
@@ -36,25 +55,32 @@ pub fn Model.start_row(edit self, colors: [u32]?) {
 // The current row, as far as it has been coded.
 pub fn Model.row(self) -> [u32] { @window.row() }
 
-pub const span_size = 16
+// Codes the part of the current row that's in this column of regions.
+pub inline fn Model.code_span(edit self, edit coder: any Coder, column: Size) {
+  from = column * region_side
+  to = min(from + region_side, @window.width)
+  if @is_wide[column] {
+    @code_wide(edit coder, from, to)
+  } else if not @code_flat_span(edit coder, from, to) {
+    @code_narrow(edit coder, from, to)
+  }
+}
 
-pub fn Model.code_row(edit self, edit coder: any Coder) {
-  width = @window.width
-  for from in 0..width by span_size { @code_span(edit coder, from, min(from + span_size, width)) }
+fn Model.code_wide(edit self, edit coder: any Coder, from: Size, to: Size) {
+  for x in from..to {
+    @window.set(x, @wide.code(edit coder, edit @escape, @window.wide(x), none, @window.at(x, 0)))
+  }
 }
 
 // Most of a diagram is flat, and a flat neighborhood's first candidate is its one color. So where
 // a whole span's surroundings are flat, a single bit says that all its pixels have rank 0.
-inline fn Model.code_span(edit self, edit coder: any Coder, from: Size, to: Size) {
-  if @window.is_flat(from, to) {
-    flat = @window.at(from - 1, 0)
-    if @flat_spans[flat_class(flat)].code(edit coder, @window.is_filled(from, to, flat)) {
-      @window.fill(from, to, flat)
-      return
-    }
-  }
-
-  @code_narrow(edit coder, from, to)
+// Returns whether that bit settled the span.
+inline fn Model.code_flat_span(edit self, edit coder: any Coder, from: Size, to: Size) -> Bool {
+  if not @window.is_flat(from, to) { return false }
+  flat = @window.at(from - 1, 0)
+  is_filled = @flat_spans[flat_class(flat)].code(edit coder, @window.is_filled(from, to, flat))
+  if is_filled { @window.fill(from, to, flat) }
+  is_filled
 }
 
 fn Model.code_narrow(edit self, edit coder: any Coder, from: Size, to: Size) {

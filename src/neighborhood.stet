@@ -4,20 +4,32 @@
 import arrays
 import ./history { key_of }
 import ./picture { Side }
+import ./regions { period }
 
 // How far a neighbor can be, up or to either side.
-const reach = 4
+const reach = period
 
 // The row being coded and the rows just above it. It's all of a picture that a decoder holds.
 // Each row has a margin on both sides, and anything outside the picture counts as color 0.
-pub type Window { pub readonly width: Side, rows: [List<u32>; reach + 1] }
+pub type Window {
+  pub readonly width: Side,
+  pub readonly rows_started: Size,
+  rows: [List<u32>; reach + 1],
+}
 
 pub fn Window.new(width: Side) -> Window {
-  Window { width, rows: arrays.filled_by(_ => List.filled(width + 2 * reach, u32(0))) }
+  Window {
+    width,
+    rows_started: 0,
+    rows: arrays.filled_by(_ => List.filled(width + 2 * reach, u32(0))),
+  }
 }
 
 // Moves down a row. The new row has stale colors until they're set.
-pub fn Window.advance(edit self) { @rows.rotate_right(1) }
+pub fn Window.advance(edit self) {
+  @rows.rotate_right(1)
+  @rows_started += 1
+}
 
 pub fn Window.row(self) -> [u32] { @rows[0][reach..reach + @width] }
 
@@ -57,6 +69,35 @@ pub inline fn Window.narrow(self, x: Size) -> Neighborhood<narrow_size> {
     pattern: bits([w == n, w == nw, w == ne, n == nw, n == ne, nw == ne, w == ww, n == nn]),
     whole_key: key_of([w, n, ne, nw, ww, nn]),
     core_key: key_of([w, n]),
+  }
+}
+
+pub const wide_size = 12
+
+// In checkered shading the nearest pixels are the least like this one. So this neighborhood adds
+// the ones that are half a period and a whole period away, and puts them first.
+pub inline fn Window.wide(self, x: Size) -> Neighborhood<wide_size> {
+  (w, ww, w4) = (@at(x - 1, 0), @at(x - 2, 0), @at(x - period, 0))
+  (nw, n, ne) = (@at(x - 1, 1), @at(x, 1), @at(x + 1, 1))
+  (nnww, nn, nnee) = (@at(x - 2, 2), @at(x, 2), @at(x + 2, 2))
+  (nw4, n4, ne4) = (@at(x - period, period), @at(x, period), @at(x + period, period))
+
+  // A pixel's place in the dither's cell decides how soon it changes as the shade does.
+  phase = u32(@rows_started % period * period + x % period)
+  Neighborhood {
+    colors: [w4, n4, nnww, nnee, ww, nn, nw, ne, w, n, nw4, ne4],
+    pattern: bits([
+      w4 == n4,
+      w4 == nw4,
+      n4 == nw4,
+      n4 == ne4,
+      nnww == nnee,
+      ww == nn,
+      nw == ne,
+      w == n,
+    ]),
+    whole_key: key_of([w4, n4, nnww, nnee, ww, nn, nw, ne, w, n]),
+    core_key: key_of([w, n, phase]),
   }
 }
 

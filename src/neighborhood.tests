@@ -23,3 +23,9 @@ test "the pattern depends on which neighbors are equal, and not on their colors"
   checkers = window_of([[a, b, a, b], [b, a, b, a], [a, b, a, b]])
   expect checkers.narrow(2).pattern == if a == b { 0xff } else { 0b0010_0001 }
 }
+
+test "the wide neighborhood adds the pixels that are two and four away" {
+  // The pixel at (x, y) has the color 10 * y + x, and the one being coded is 44.
+  window = window_of(List.filled_by(5, y => List.filled_by(9, x => u32(10 * y + x))))
+  expect window.wide(4).colors == [40, 4, 22, 26, 42, 24, 33, 35, 43, 34, 0, 8]
+}

@@ -1,9 +1,8 @@
 import random
+import ./drawings { gray }
 import ./picture { Form, MaxSample, Shape }
 
 type SmallSide = Int where 1 <= it <= 20
-
-fn gray(width: Int, height: Int) -> Shape { Shape { form: :pgm, width, height, max_sample: 255 } }
 
 fn unpacked(contents: Contents) -> List<u8> {
   var raster = List<u8>()

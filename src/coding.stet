@@ -1,0 +1,49 @@
+// Runs the model over a whole picture, in either direction.
+import ./arithmetic { Decoder, Encoder }
+import ./escape { ColorCount }
+import ./model { Model }
+import ./palette { Grid }
+import ./picture { Side }
+import ./regions { region_side }
+
+// Encodes the grid, with the wide neighborhood in the regions that `is_wide` marks.
+pub fn encode(grid: Grid, is_wide: [Bool]) -> List<u8> {
+  require is_wide.size == regions.count_in(grid)
+
+  columns = regions.count_along(grid.width)
+  var model = Model.new(grid.width, grid.colors.size), encoder = Encoder.new()
+  for y in 0..grid.height {
+    first_region = y / region_side * columns
+    if y % region_side == 0 {
+      model.code_regions(edit encoder, is_wide[first_region..first_region + columns])
+    }
+
+    model.start_row(grid.row(y))
+    for column in 0..columns { model.code_span(edit encoder, column) }
+  }
+
+  encoder.finish()
+}
+
+// Decodes a body one row at a time.
+pub type Reader { model: Model, decoder: Decoder, rows_read: Size }
+
+pub fn Reader.new(width: Side, color_count: ColorCount, body: [u8]) -> Reader {
+  Reader { model: Model.new(width, color_count), decoder: Decoder.new(body), rows_read: 0 }
+}
+
+pub fn Reader.read_row(edit self) {
+  if @rows_read % region_side == 0 { @model.code_regions(edit @decoder, none) }
+  @model.start_row(none)
+  for column in 0..@model.is_wide.size { @model.code_span(edit @decoder, column) }
+  @rows_read += 1
+}
+
+// The palette numbers of the row that was just read.
+pub fn Reader.row(self) -> [u32] { @model.row() }
+
+// Which of the regions that this row crosses use the wide neighborhood.
+pub fn Reader.is_wide(self) -> [Bool] { @model.is_wide }
+
+// This is 0 after a sound body's last row, and negative once a body has run out.
+pub fn Reader.bytes_left(self) -> Int { @decoder.bytes_left() }
