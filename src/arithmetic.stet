@@ -53,6 +53,22 @@ pub Encoder is Coder {
   }
 }
 
+// Costs are in 256ths of a bit.
+pub const cost_of_bit = 256
+
+// The base-2 logarithms of the numbers from 1 to 2, in steps of a 256th.
+const logarithms: List<u8> = List.filled_by(256, step => {
+  u8((256.0 * (1.0 + F64(step) / 256.0).log2()).to_int_clamped(0, 255))
+})
+
+// What the bits so far have cost: the bytes that are settled, and the interval's shrinkage.
+pub inline fn Encoder.cost(self) -> Int {
+  range = @interval.high - @interval.low
+  zeros = range.leading_zeros()
+  fraction = u8.wrap((range << zeros) >> 23)
+  cost_of_bit * (8 * @output.size + zeros + 1) - logarithms[fraction]
+}
+
 // One more byte is enough to point inside the interval, since a decoder supplies zeros after it.
 pub fn Encoder.finish(take self) -> List<u8> {
   var output = take @output

@@ -42,3 +42,13 @@ test "a decoder notices that it has run out" {
   for _ in 0..24 { _ = decoder.code(32768, false) }
   expect decoder.bytes_left() < 0
 }
+
+test "the running cost is the sum of each bit's logarithm" (chances: List<u8>) {
+  var encoder = Encoder.new(), exact = 0.0
+  for chance in chances {
+    _ = encoder.code(128 * u16(chance) + 16_384, true)
+    exact -= ((128.0 * F64(chance) + 16_384.0) / 65_536.0).log2()
+  }
+
+  expect (F64(encoder.cost()) / F64(cost_of_bit) - exact).abs() < 0.05
+}

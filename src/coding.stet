@@ -6,12 +6,18 @@ import ./palette { Grid }
 import ./picture { Side }
 import ./regions { region_side }
 
+// A picture's coded pixels, and for each region its neighborhood and what its pixels cost.
+pub data Coding { is_wide: List<Bool>, costs: List<Int>, body: List<u8> }
+  where costs.size == is_wide.size
+
 // Encodes the grid, with the wide neighborhood in the regions that `is_wide` marks.
-pub fn encode(grid: Grid, is_wide: [Bool]) -> List<u8> {
+pub fn encode(grid: Grid, is_wide: [Bool]) -> Coding {
   require is_wide.size == regions.count_in(grid)
+  claim result.is_wide == is_wide
 
   columns = regions.count_along(grid.width)
   var model = Model.new(grid.width, grid.colors.size), encoder = Encoder.new()
+  var costs = List.filled(is_wide.size, 0)
   for y in 0..grid.height {
     first_region = y / region_side * columns
     if y % region_side == 0 {
@@ -19,10 +25,14 @@ pub fn encode(grid: Grid, is_wide: [Bool]) -> List<u8> {
     }
 
     model.start_row(grid.row(y))
-    for column in 0..columns { model.code_span(edit encoder, column) }
+    for column in 0..columns {
+      before = encoder.cost()
+      model.code_span(edit encoder, column)
+      costs[first_region + column] += encoder.cost() - before
+    }
   }
 
-  encoder.finish()
+  Coding { is_wide: copy is_wide, costs, body: encoder.finish() }
 }
 
 // Decodes a body one row at a time.

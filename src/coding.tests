@@ -3,11 +3,11 @@ import ./drawings { dithered, drawn }
 type FewColors = Int where 0 <= it < 4
 
 fn size_of(grid: Grid, is_wide: Bool = false) -> Size {
-  encode(grid, List.filled(regions.count_in(grid), is_wide)).size
+  encode(grid, List.filled(regions.count_in(grid), is_wide)).body.size
 }
 
 fn expect_round_trip(grid: Grid, is_wide: [Bool]) {
-  body = encode(grid, is_wide)
+  body = encode(grid, is_wide).body
   var reader = Reader.new(grid.width, grid.colors.size, body)
   for y in 0..grid.height {
     reader.read_row()
@@ -49,4 +49,13 @@ test "a flat picture costs next to nothing, and a stray pixel in it comes back" 
 test "the wide neighborhood suits a dithered gradient" {
   grid = drawn(96, 96, (x, y) => dithered(x, y, (x + y) / 12))
   expect size_of(grid, is_wide: true) < size_of(grid) * 3 / 4
+}
+
+test "a region is charged for its own pixels, and the costs add up to the body's size" {
+  // Only the last of six regions has anything in it, and that is out of sight of the one before.
+  grid = drawn(48, 32, (x, y) => if x >= 33 and y >= 16 { (x * x * y + y * y) % 13 } else { 0 })
+  Coding { costs, body, .. } = encode(grid, [false; 6])
+  cost_of_byte = 8 * arithmetic.cost_of_bit
+  expect costs[..5].all(cost => 0 <= cost < cost_of_byte)
+  expect (costs.sum() / cost_of_byte - body.size).abs() <= 2
 }

@@ -3,14 +3,14 @@ import ./coding
 import ./container { Contents, Problem }
 import ./palette
 import ./picture { Picture }
-import ./regions
+import ./trials
 
 pub fn pack(picture: Picture) -> List<u8> {
   // The coder isn't proved, so each file is unpacked and compared before anyone can rely on it.
   claim unpacks_to(result, picture)
 
   grid = palette.grid_of(picture)
-  body = coding.encode(grid, List.filled(regions.count_in(grid), false))
+  body = trials.best_coding(grid).body
   file = container.write(Contents { shape: picture.shape, colors: grid.colors, body })
   if not unpacks_to(file, picture) { panic("a bug: the packed picture doesn't unpack exactly") }
   file
