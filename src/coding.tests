@@ -59,3 +59,8 @@ test "a region is charged for its own pixels, and the costs add up to the body's
   expect costs[..5].all(cost => 0 <= cost < cost_of_byte)
   expect (costs.sum() / cost_of_byte - body.size).abs() <= 2
 }
+
+test "a pixel that breaks a long streak comes back" {
+  grid = drawn(32, 32, (x, y) => if x == 20 and y == 20 { 2 } else { (x + y) % 2 })
+  expect_round_trip(grid, [each(false, true); 4])
+}

@@ -13,7 +13,8 @@ pub data Followers {
   latest: u32 = 0,
   earlier: u32 = 0,  // The last color that differed from `latest`, or else `latest` again.
   record: Record = 0,
-  tag: u16 = 0,  // More bits of the key, to tell apart neighborhoods that share a slot.
+  streak: u8 = 0,  // How many times in a row the latest color has been right, up to 255.
+  tag: u16 = 0,    // More bits of the key, to tell apart neighborhoods that share a slot.
 }
 
 pub const stance_count = 48
@@ -46,6 +47,7 @@ pub inline fn History.learn(edit self, key: u64, color: u32) {
       latest: color,
       earlier: if is_repeat { before.earlier } else { before.latest },
       record: if outcomes < 16 { outcomes } else { 8 + outcomes % 8 },
+      streak: if is_repeat { before.streak.saturating_add(1) } else { 0 },
       tag: before.tag,
     }
   }

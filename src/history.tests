@@ -24,3 +24,14 @@ test "a neighborhood that takes over a slot inherits nothing" {
 }
 
 test "the order of the colors matters to a key" { expect key_of([1, 2]) != key_of([2, 1]) }
+
+test "a streak counts repeats up to 255, and another color ends it" {
+  var history = History.new()
+  for repeats in 0..300 {
+    history.learn(5, 7)
+    expect history.followers(5).streak == min(repeats, 255)
+  }
+
+  history.learn(5, 8)
+  expect history.followers(5).streak == 0
+}

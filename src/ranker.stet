@@ -5,12 +5,16 @@ import arrays
 import ./arithmetic { Coder }
 import ./candidates { Candidates }
 import ./escape { Escape }
+import ./estimate { Estimate }
 import ./history { Followers, History }
 import ./judge { Judge }
 import ./neighborhood { Neighborhood, pattern_count }
 
 // How many candidates the two histories propose, ahead of the neighbors.
 const recalled_count = 4
+
+// A color that has followed a neighborhood this many times in a row needs no second opinion.
+const sure_streak = 32
 
 // A ranker is for neighborhoods of n pixels.
 pub type Ranker<n> {
@@ -19,6 +23,7 @@ pub type Ranker<n> {
   whole_history: History,
   core_history: History,
   judge: Judge,
+  by_streak: [Estimate; 9],  // Indexed by the streak's width in bits.
 }
 
 pub fn Ranker.new<n>() -> Ranker<n> {
@@ -28,6 +33,7 @@ pub fn Ranker.new<n>() -> Ranker<n> {
     whole_history: History.new(),
     core_history: History.new(),
     judge: Judge.new(),
+    by_streak: [Estimate.new(); 9],
   }
 }
 
@@ -41,7 +47,18 @@ pub inline fn Ranker.code<n>(
   ruled_out: u32?,
   color: u32,
 ) -> u32 {
-  coded = @code_rank(edit coder, around, ruled_out, color) else escape.code(edit coder, color)
+  whole = @whole_history.followers(around.whole_key)
+  var first = ruled_out
+  if first is none and whole.streak >= sure_streak {
+    if @by_streak[whole.streak.bit_width()].code(edit coder, color == whole.latest) {
+      @whole_history.learn(around.whole_key, whole.latest)
+      return whole.latest
+    }
+
+    first = whole.latest
+  }
+
+  coded = @code_rank(edit coder, around, whole, first, color) else escape.code(edit coder, color)
   @whole_history.learn(around.whole_key, coded)
   @core_history.learn(around.core_key, coded)
   coded
@@ -52,10 +69,10 @@ inline fn Ranker.code_rank<n>(
   edit self,
   edit coder: any Coder,
   around: Neighborhood<n>,
+  whole: Followers,
   ruled_out: u32?,
   color: u32,
 ) -> u32? {
-  whole = @whole_history.followers(around.whole_key)
   core = @core_history.followers(around.core_key)
   var candidates = Candidates.new()
   if ruled_out is some(first) { _ = candidates.add(first) }
