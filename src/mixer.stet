@@ -11,16 +11,17 @@ pub const input_count = 4
 const max_odds = 12 * 256
 
 // Weights are in 65,536ths. The limit stops a long, one-sided run from winding one up forever.
-const max_weight = 1 << 20
+const max_weight = 1 << 19
 const first_weight = 20_000
 
 // A larger shift makes the weights learn more slowly.
 const learning_shift = 15
 
+type Odds = i16 where -max_odds <= it <= max_odds
 type Weight = i32 where -max_weight <= it <= max_weight
 
 // The log odds of a chance, by its top 12 bits.
-const odds_by_chance: List<i16> = List.filled_by(4096, top_bits => {
+const odds_by_chance: List<Odds> = List.filled_by(4096, top_bits => {
   chance = (F64(top_bits) + 0.5) / 4096.0
   i16((256.0 * (chance / (1.0 - chance)).ln()).round().to_int_clamped(-max_odds, max_odds))
 })
@@ -42,15 +43,15 @@ pub inline fn Mixer.code(
   bit: Bool,
 ) -> Bool {
   inputs = arrays.map(chances, chance => odds_by_chance[chance >> 4])
-  var sum = 0
-  for i in 0..input_count { sum += Int(@weights[i]) * inputs[i] }
-  blend = chance_by_odds[(sum >> 16).clamp(-max_odds, max_odds) + max_odds]
+  var sum = i32(0)
+  for i in 0..input_count { sum += (@weights[i] * i32(inputs[i])) >> 8 }
+  blend = chance_by_odds[(sum >> 8).clamp(-max_odds, max_odds) + max_odds]
   coded = coder.code(blend, bit)
 
-  miss = (Int(coded) << 16) - blend
+  miss = i32((Int(coded) << 16) - blend)
   for i in 0..input_count {
-    nudge = (miss * inputs[i] + (1 << (learning_shift - 1))) >> learning_shift
-    @weights[i] = i32((@weights[i] + nudge).clamp(-max_weight, max_weight))
+    nudge = (miss * i32(inputs[i]) + (1 << (learning_shift - 1))) >> learning_shift
+    @weights[i] = (@weights[i] + nudge).clamp(-max_weight, max_weight)
   }
 
   coded
