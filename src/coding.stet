@@ -52,8 +52,5 @@ pub fn Reader.read_row(edit self) {
 // The palette numbers of the row that was just read.
 pub fn Reader.row(self) -> [u32] { @model.row() }
 
-// Which of the regions that this row crosses use the wide neighborhood.
-pub fn Reader.is_wide(self) -> [Bool] { @model.is_wide }
-
 // This is 0 after a sound body's last row, and negative once a body has run out.
 pub fn Reader.bytes_left(self) -> Int { @decoder.bytes_left() }

@@ -1,4 +1,6 @@
+import random
 import ./drawings { dithered, drawn }
+import ./plain
 
 type FewColors = Int where 0 <= it < 4
 
@@ -12,7 +14,7 @@ fn expect_round_trip(grid: Grid, is_wide: [Bool]) {
   for y in 0..grid.height {
     reader.read_row()
     expect reader.row() == grid.row(y)
-    expect reader.is_wide() == is_wide.chunk(y / 16, regions.count_along(grid.width))
+    expect reader.model.is_wide == is_wide.chunk(y / 16, regions.count_along(grid.width))
   }
 
   expect reader.bytes_left() == 0
@@ -63,4 +65,47 @@ test "a region is charged for its own pixels, and the costs add up to the body's
 test "a pixel that breaks a long streak comes back" {
   grid = drawn(32, 32, (x, y) => if x == 20 and y == 20 { 2 } else { (x + y) % 2 })
   expect_round_trip(grid, [each(false, true); 4])
+}
+
+// Between them, these reach every way of coding a pixel.
+type Texture = flat | checkers | dither | stripes | noise | many_colors
+
+fn textured(textures: [Texture; 4], width: Side, seed: u64) -> Grid {
+  var rng = random.new(seed)
+  drawn(width, 22, (x, y) => {
+    if rng.below(60) == 0 { return rng.below(5) }
+    match textures[2 * (y / 11) + x / 20] {
+      :flat => 0
+      :checkers => (x + y) % 2
+      :dither => dithered(x, y, x + y)
+      :stripes => (x + 2 * y) / 3 % 3
+      :noise => rng.below(3)
+      :many_colors => rng.below(256)
+    }
+  })
+}
+
+type TwoRegionsWide = Int where 17 <= it <= 32
+
+test "the body is the plain encoder's, byte for byte, and it decodes" (
+  textures: [Texture; 4],
+  width: TwoRegionsWide,
+  is_wide: [Bool; 4],
+  seed: u64,
+) {
+  set_time_limit(120s)
+  grid = textured(textures, width, seed)
+  expect encode(grid, is_wide).body == plain.encode(grid, is_wide)
+  expect_round_trip(grid, is_wide)
+}
+
+test "the plain encoder agrees on long streaks and on a huge palette too" {
+  set_time_limit(120s)
+  steady = drawn(48, 48, (x, y) => if y == 45 and x % 9 == 0 { 2 } else { dithered(x, y, 5) })
+  is_wide = [each(false, true); 9]
+  expect encode(steady, is_wide).body == plain.encode(steady, is_wide)
+
+  numbers = List.filled_by(400, i => u32(i * i * 7919 % 70_000))
+  huge = Grid { width: 20, height: 20, colors: List.filled_by(70_000, i => u64(i)), numbers }
+  expect encode(huge, is_wide[..4]).body == plain.encode(huge, is_wide[..4])
 }
