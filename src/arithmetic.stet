@@ -79,8 +79,8 @@ pub fn Encoder.finish(take self) -> List<u8> {
 // A decoder holds four bytes at a time, so it ends this far past its input's last byte.
 const lookahead = 3
 
-pub type Decoder { interval: Interval, value: u32, input: [u8], position: Size }
-  where interval.low < interval.high
+pub type Decoder { interval: Interval, value: u32, input: [u8], position: Int }
+  where interval.low < interval.high, 0 <= position <= input.size + lookahead + 1
 
 pub fn Decoder.new(input: [u8]) -> Decoder {
   var value = u32(0)
@@ -96,7 +96,9 @@ pub Decoder is Coder {
     while @interval.is_top_byte_settled() {
       _ = @interval.shift()
       @value = (@value <<% 8) | u32(@input.get(@position) else 0)
-      @position += 1
+
+      // One byte too many already shows that the input has run out.
+      if @position <= @input.size + lookahead { @position += 1 }
     }
 
     bit

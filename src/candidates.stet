@@ -3,7 +3,8 @@
 // Nearly every pixel has the first color that's proposed, so the list is only built as far as the
 // pixel's own rank.
 
-pub const capacity = 16
+// There's room for a color that was tried first, four from history and twelve neighbors.
+pub const capacity = 17
 
 type Count = Int where 0 <= it <= capacity
 

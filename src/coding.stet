@@ -1,8 +1,7 @@
 // Runs the model over a whole picture, in either direction.
 import ./arithmetic { Decoder, Encoder }
-import ./escape { ColorCount }
 import ./model { Model }
-import ./palette { Grid }
+import ./palette { ColorCount, Grid }
 import ./picture { Side }
 import ./regions { region_side }
 
@@ -35,18 +34,20 @@ pub fn encode(grid: Grid, is_wide: [Bool]) -> Coding {
   Coding { is_wide: copy is_wide, costs, body: encoder.finish() }
 }
 
+type RowInRegion = Int where 0 <= it < region_side
+
 // Decodes a body one row at a time.
-pub type Reader { model: Model, decoder: Decoder, rows_read: Size }
+pub type Reader { model: Model, decoder: Decoder, row_in_region: RowInRegion }
 
 pub fn Reader.new(width: Side, color_count: ColorCount, body: [u8]) -> Reader {
-  Reader { model: Model.new(width, color_count), decoder: Decoder.new(body), rows_read: 0 }
+  Reader { model: Model.new(width, color_count), decoder: Decoder.new(body), row_in_region: 0 }
 }
 
 pub fn Reader.read_row(edit self) {
-  if @rows_read % region_side == 0 { @model.code_regions(edit @decoder, none) }
+  if @row_in_region == 0 { @model.code_regions(edit @decoder, none) }
   @model.start_row(none)
   for column in 0..@model.is_wide.size { @model.code_span(edit @decoder, column) }
-  @rows_read += 1
+  @row_in_region = (@row_in_region + 1) % region_side
 }
 
 // The palette numbers of the row that was just read.

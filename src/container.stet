@@ -8,11 +8,8 @@
 //   4 bytes    the CRC-32 of all the above, lowest byte first
 import crc
 import leb128
-import ./escape { ColorCount }
-import ./palette { Color }
+import ./palette { Color, ColorCount, max_colors }
 import ./picture { Form, MaxSample, Shape, Side }
-
-must not panic
 
 const magic = "FCP"
 const version = 1
@@ -27,7 +24,7 @@ pub table Problem | message: Str {
 }
 
 pub data Contents { shape: Shape, colors: List<Color>, body: [u8] }
-  where 1 <= colors.size <= 1 << 32
+  where 1 <= colors.size <= max_colors
 
 pub fn write(contents: Contents) -> List<u8> {
   Contents { shape, colors, body } = contents
@@ -43,6 +40,7 @@ pub fn write(contents: Contents) -> List<u8> {
 }
 
 pub fn read(file: [u8]) -> Contents fails Problem {
+  claim never panics
   claim if succeeds { has_right_checksum(file) }
 
   if not file.starts_with(magic) { fail :not_packed }

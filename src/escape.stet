@@ -1,8 +1,7 @@
 // Codes a color that wasn't among a pixel's candidates, by its place in the palette.
 import ./arithmetic { Coder }
 import ./estimate { Estimate }
-
-pub type ColorCount = Int where 1 <= it <= 1 << 32
+import ./palette { ColorCount }
 
 // A number's bits are coded from the top, each by an estimate for the bits above it. In a huge
 // palette only this many get one, and the rest are taken to be even.
@@ -31,8 +30,9 @@ pub fn Escape.code(edit self, edit coder: any Coder, color: u32) -> u32 {
   }
 
   width = (@color_count - 1).bit_width()
-  var node = 1  // The bits so far, after a leading 1.
+  var number = u32(0)
   for place in reverse 0..width {
+    node = (1 << (width - 1 - place)) + (Int(number) >> (place + 1))  // A 1, and the bits so far.
     bit = (color >> place) & 1 == 1
     coded = if node < @tree.size {
       @tree[node].code(edit coder, bit)
@@ -40,8 +40,8 @@ pub fn Escape.code(edit self, edit coder: any Coder, color: u32) -> u32 {
       coder.code(even_chance, bit)
     }
 
-    node = 2 * node + Int(coded)
+    number |= u32(Int(coded)) << place
   }
 
-  u32(node - (1 << width))
+  number
 }

@@ -9,13 +9,15 @@ import ./neighborhood { Neighborhood, pattern_count, voter_count }
 // Ranks past the first few are rare, so they share what's learned.
 const rank_classes = 4
 
+// There's a mixer for each class of rank, and for how often the neighborhood has been seen.
+const familiarities = 4
+const mixer_count = rank_classes * familiarities
+
 // Each kind of evidence has a table of estimates of this size.
 const table_bits = 16
 
 // Each kind of evidence picks one estimate from its table.
-pub type Evidence { contexts: [u16; input_count], mixer: Size }
-
-const mixer_count = rank_classes * 4
+pub type Evidence { contexts: [u16; input_count], mixer: Size } where mixer < mixer_count
 
 pub inline fn evidence<n>(
   around: Neighborhood<n>,
@@ -33,9 +35,11 @@ pub inline fn evidence<n>(
   by_core = extend_key(around.core_key, candidate) >> (64 - table_bits)
   Evidence {
     contexts: [u16(by_pattern), u16(by_history), u16(by_whole), u16(by_core)],
-    mixer: 4 * class + max(whole.record.bit_width() - 1, 0),
+    mixer: familiarities * class + max(whole.record.bit_width() - 1, 0),
   }
 }
+
+type Place = Int where 0 <= it < input_count << table_bits
 
 pub type Judge { estimates: List<Estimate>, mixers: [Mixer; mixer_count] }
   where estimates.size == input_count << table_bits
@@ -54,7 +58,7 @@ pub inline fn Judge.code(
   evidence: Evidence,
   is_right: Bool,
 ) -> Bool {
-  places: [Int; input_count] = arrays.filled_by(i => (i << table_bits) + evidence.contexts[i])
+  places: [Place; input_count] = arrays.filled_by(i => (i << table_bits) + evidence.contexts[i])
   chances = arrays.map(places, place => @estimates[place].chance())
   coded = @mixers[evidence.mixer].code(edit coder, chances, is_right)
   for place in places { @estimates[place].learn(coded) }

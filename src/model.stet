@@ -1,8 +1,9 @@
 // Codes a picture's palette numbers row by row, learning as it goes.
 import ./arithmetic { Coder }
-import ./escape { ColorCount, Escape }
+import ./escape { Escape }
 import ./estimate { Estimate }
 import ./neighborhood { Window, narrow_size, wide_size }
+import ./palette { ColorCount }
 import ./picture { Side }
 import ./ranker { Ranker }
 import ./regions { region_side }
@@ -20,7 +21,7 @@ pub type Model {
   narrow: Ranker<narrow_size>,
   wide: Ranker<wide_size>,
   escape: Escape,
-}
+} where is_wide.size == regions.count_along(window.width)
 
 pub fn Model.new(width: Side, color_count: ColorCount) -> Model {
   Model {

@@ -9,18 +9,20 @@ import ./regions { period }
 // How far a neighbor can be, up or to either side.
 const reach = period
 
+type Phase = Int where 0 <= it < period
+
 // The row being coded and the rows just above it. It's all of a picture that a decoder holds.
 // Each row has a margin on both sides, and anything outside the picture counts as color 0.
 pub type Window {
   pub readonly width: Side,
-  pub readonly rows_started: Size,
+  row_phase: Phase,  // How many rows have been started, modulo the period.
   rows: [List<u32>; reach + 1],
-}
+} where rows.all(row => row.size == width + 2 * reach)
 
 pub fn Window.new(width: Side) -> Window {
   Window {
     width,
-    rows_started: 0,
+    row_phase: 0,
     rows: arrays.filled_by(_ => List.filled(width + 2 * reach, u32(0))),
   }
 }
@@ -28,7 +30,7 @@ pub fn Window.new(width: Side) -> Window {
 // Moves down a row. The new row has stale colors until they're set.
 pub fn Window.advance(edit self) {
   @rows.rotate_right(1)
-  @rows_started += 1
+  @row_phase = (@row_phase + 1) % period
 }
 
 pub fn Window.row(self) -> [u32] { @rows[0][reach..reach + @width] }
@@ -54,8 +56,10 @@ pub const voter_count = 6
 
 // Each bit says whether one of the first few neighbors has this color.
 pub inline fn Neighborhood.votes_for<n>(self, color: u32) -> Size {
+  claim result < 1 << voter_count
+
   var votes = 0
-  for i in 0..voter_count { votes |= Int(@colors[i] == color) << i }
+  for i in 0..voter_count { votes += Int(@colors[i] == color) << i }
   votes
 }
 
@@ -83,7 +87,7 @@ pub inline fn Window.wide(self, x: Size) -> Neighborhood<wide_size> {
   (nw4, n4, ne4) = (@at(x - period, period), @at(x, period), @at(x + period, period))
 
   // A pixel's place in the dither's cell decides how soon it changes as the shade does.
-  phase = u32(@rows_started % period * period + x % period)
+  phase = u32(@row_phase * period + x % period)
   Neighborhood {
     colors: [w4, n4, nnww, nnee, ww, nn, nw, ne, w, n, nw4, ne4],
     pattern: bits([

@@ -18,6 +18,8 @@ pub fn pack(picture: Picture) -> List<u8> {
 
 // Decodes in one pass, and hands over each row's bytes as soon as they're known.
 pub fn unpack<E>(contents: Contents, on_row: fn([u8]) fails E) fails E | Problem {
+  claim never panics
+
   Contents { shape, colors, .. } = contents
   var reader = coding.Reader.new(shape.width, colors.size, contents.body), raster = List<u8>()
   for _ in 0..shape.height {

@@ -5,10 +5,15 @@ import ./picture { ColorSize, Picture, Side }
 // fully transparent pixels that hide different colors stay different.
 pub type Color = u64
 
+// A palette number is a u32.
+pub const max_colors = 1 << 32
+
+pub type ColorCount = Int where 1 <= it <= max_colors
+
 // The colors are numbered in the order that they first appear, which lets the coder say "the next
 // new color" without a number.
 pub data Grid { width: Side, height: Side, colors: List<Color>, numbers: List<u32> }
-  where numbers.size == width * height
+  where numbers.size == width * height, 1 <= colors.size <= max_colors
 
 pub fn Grid.row(self, y: Size) -> [u32] {
   require y < @height
@@ -19,7 +24,7 @@ pub fn Grid.row(self, y: Size) -> [u32] {
 
 pub fn grid_of(picture: Picture) -> Grid {
   // Each pixel's number stands for exactly its color.
-  tested claim every i, number in result.numbers {
+  claim every i, number in result.numbers {
     number < result.colors.size
       and result.colors[number] == color_at(picture.raster, i, picture.shape.color_size())
   }
@@ -32,6 +37,17 @@ pub fn grid_of(picture: Picture) -> Grid {
 
   var numbers = List.filled(shape.pixel_count(), u32(0))
   for i in 0..numbers.size {
+    invariant 1 <= colors.size == known.size
+    invariant number < colors.size and colors[number] == previous
+    invariant every seen, its_number in known {
+      its_number < colors.size and colors[its_number] == seen
+    }
+
+    invariant every done in 0..i {
+      numbers[done] < colors.size
+        and colors[numbers[done]] == color_at(picture.raster, done, color_size)
+    }
+
     color = color_at(picture.raster, i, color_size)
     if color != previous {
       number = known.get_or_insert(color, u32(colors.size))

@@ -24,7 +24,8 @@ pub type Ranker<n> {
   core_history: History,
   judge: Judge,
   by_streak: [Estimate; 9],  // Indexed by the streak's width in bits.
-}
+} where orders.size == pattern_count
+  claim every order in @orders { order.all(neighbor => neighbor < n) }
 
 pub fn Ranker.new<n>() -> Ranker<n> {
   first_order: [u8; n] = arrays.filled_by(i => u8(i))
@@ -77,6 +78,8 @@ inline fn Ranker.code_rank<n>(
   var candidates = Candidates.new()
   if ruled_out is some(first) { _ = candidates.add(first) }
   for turn in 0..recalled_count + n {
+    invariant candidates.size <= turn + 1
+
     place = turn - recalled_count
     candidate = if place < 0 {
       recalled(whole, core, turn) else continue
