@@ -1,5 +1,6 @@
+import codec
 import random
-import ./drawings { gray }
+import ./drawings { dithered, gray, raster_of }
 import ./picture { Form, MaxSample, Shape }
 
 type SmallSide = Int where 1 <= it <= 20
@@ -68,4 +69,21 @@ test "a forged body is refused, or gives only the palette's colors" (
   }
 
   expect rows == height
+}
+
+// Any change to the model changes these bytes, and so needs a new version of the format.
+test "a file of version 1, with both narrow and wide regions, still unpacks" {
+  hex = "46435001004030ff01040001020330b0b25fdfda7e4bd3efe28972ecbcd158fcb77161ff0bd0b4ac45f6026b"
+    + "9048978bec4d368951073af3d111f5bdd62c39843719e0d4ae969be3e291b06aa7fe"
+  file = codec.from_hex(hex) else panic("the sample is hex")
+  raster = raster_of(64, 48, (x, y) => {
+    if x < 48 { dithered(x, y, 1 + (x + y) / 6) } else { (x / 5 + y / 9) % 4 }
+  })
+
+  picture = Picture { shape: gray(64, 48), raster }
+  expect unpacked(container.read(file)) == raster
+  expect pack(picture) == file
+
+  is_wide = trials.best_coding(palette.grid_of(picture)).is_wide
+  expect is_wide.has(true) and is_wide.has(false)
 }
