@@ -28,6 +28,7 @@ pub fn Window.new(width: Side) -> Window {
 }
 
 // Moves down a row. The new row has stale colors until they're set.
+// allow(slow-guard): it checks the sizes of five rows, once for each row of the picture.
 pub fn Window.advance(edit self) {
   @rows.rotate_right(1)
   @row_phase = (@row_phase + 1) % period
