@@ -13,3 +13,21 @@
 3. A region uses the wider neighborhood only when its trial cost is lower.
 4. A damaged file is refused. It doesn't crash the command or come back as a different picture.
 5. A run that fails never costs me a file: the input stays, and the output is whole or untouched.
+
+## Other rules that a user would notice
+- Pixels, size, Netpbm form and maximum sample value come back. The header is written in Netpbm's
+  usual spelling, so its comments and spacing don't.
+- A PAM file with no tuple type comes back with the usual one for its depth. Tuple types other than
+  Netpbm's standard six are refused, as are PBM and the plain-text forms.
+- Anything after the last pixel, such as a second picture, is refused, since it would be lost.
+- A sample above the header's maximum value is kept as it is.
+- A width or a height is from 1 to 16,777,216.
+- A region is checkered if at least 1 in 32 of its pixels differs from the pixels to its left and
+  above, and repeats the pixel 4 to its left or 4 above. The first 4 rows and columns have no such
+  pixels.
+- A tie in trial cost goes to the narrow neighborhood. If the wide regions together don't make the
+  file smaller, none is used.
+- An output file that exists is replaced, unless it's the file that's named as the input.
+- The checksum is tested before anything is written. A forged file with a right checksum may only be
+  refused partway, when some rows have already gone to standard output.
+- A change to the model changes the format, and needs a new version number.
