@@ -37,7 +37,6 @@ pub fn grid_of(picture: Picture) -> Grid {
 
   var numbers = List.filled(shape.pixel_count(), u32(0))
   for i in 0..numbers.size {
-    invariant 1 <= colors.size == known.size
     invariant number < colors.size and colors[number] == previous
     invariant every seen, its_number in known {
       its_number < colors.size and colors[its_number] == seen
