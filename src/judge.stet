@@ -1,5 +1,4 @@
 // Judges how likely a candidate is to be the pixel's color, given that the ones before it weren't.
-import arrays
 import ./arithmetic { Coder }
 import ./estimate { Estimate }
 import ./history { Followers, extend_key, stance_count }
@@ -39,7 +38,8 @@ pub inline fn evidence<n>(
   }
 }
 
-type Place = Int where 0 <= it < input_count << table_bits
+// Where the estimate for one kind of evidence is. The tables are stored back to back.
+inline fn Evidence.place(self, kind: Size) -> Size { (kind << table_bits) + @contexts[kind] }
 
 pub type Judge { estimates: List<Estimate>, mixers: [Mixer; mixer_count] }
   where estimates.size == input_count << table_bits
@@ -58,9 +58,9 @@ pub inline fn Judge.code(
   evidence: Evidence,
   is_right: Bool,
 ) -> Bool {
-  places: [Place; input_count] = arrays.filled_by(i => (i << table_bits) + evidence.contexts[i])
-  chances = arrays.map(places, place => @estimates[place].chance())
+  var chances = [u16(0); input_count]
+  for kind in 0..input_count { chances[kind] = @estimates[evidence.place(kind)].chance() }
   coded = @mixers[evidence.mixer].code(edit coder, chances, is_right)
-  for place in places { @estimates[place].learn(coded) }
+  for kind in 0..input_count { @estimates[evidence.place(kind)].learn(coded) }
   coded
 }

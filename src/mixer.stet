@@ -2,7 +2,6 @@
 //
 // This is logistic mixing: a weighted sum of the chances' log odds. It's all in integers, so every
 // machine gets the same chance.
-import arrays
 import ./arithmetic { Chance, Coder }
 
 pub const input_count = 4
@@ -42,9 +41,12 @@ pub inline fn Mixer.code(
   chances: [Chance; input_count],
   bit: Bool,
 ) -> Bool {
-  inputs = arrays.map(chances, chance => odds_by_chance[chance >> 4])
-  var sum = i32(0)
-  for i in 0..input_count { sum += (@weights[i] * i32(inputs[i])) >> 8 }
+  var inputs: [Odds; input_count] = [0; input_count], sum = i32(0)
+  for i in 0..input_count {
+    inputs[i] = odds_by_chance[chances[i] >> 4]
+    sum += (@weights[i] * i32(inputs[i])) >> 8
+  }
+
   blend = chance_by_odds[(sum >> 8).clamp(-max_odds, max_odds) + max_odds]
   coded = coder.code(blend, bit)
 

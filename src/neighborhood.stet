@@ -1,7 +1,6 @@
 // The pixels near the one being coded, and the pattern of equalities among them.
 //
 // Neighbors are named by the compass: `w` is to the left, `n` is above, and `nn` is two above.
-import arrays
 import ./history { key_of }
 import ./picture { Side }
 import ./regions { period }
@@ -20,11 +19,7 @@ pub type Window {
 } where rows.all(row => row.size == width + 2 * reach)
 
 pub fn Window.new(width: Side) -> Window {
-  Window {
-    width,
-    row_phase: 0,
-    rows: arrays.filled_by(_ => List.filled(width + 2 * reach, u32(0))),
-  }
+  Window { width, row_phase: 0, rows: [List.filled(width + 2 * reach, u32(0)); reach + 1] }
 }
 
 // Moves down a row. The new row has stale colors until they're set.

@@ -1,7 +1,6 @@
 // Ranks a pixel's likely colors, and codes the rank of the color that it has.
 //
 // A rank is coded in unary: each candidate in turn gets a bit that says whether it's the one.
-import arrays
 import ./arithmetic { Coder }
 import ./candidates { Candidates }
 import ./escape { Escape }
@@ -28,7 +27,8 @@ pub type Ranker<n> {
   claim every order in @orders { order.all(neighbor => neighbor < n) }
 
 pub fn Ranker.new<n>() -> Ranker<n> {
-  first_order: [u8; n] = arrays.filled_by(i => u8(i))
+  var first_order = [u8(0); n]
+  for i in 0..n { first_order[i] = u8(i) }
   Ranker {
     orders: List.filled(pattern_count, first_order),
     whole_history: History.new(),
