@@ -4,29 +4,46 @@ import ./arithmetic { Chance, Coder }
 // An estimate is the average of the bits that it has seen. After this many, it starts to forget.
 const memory = 127
 
-// How far an estimate moves toward a bit, in 65,536ths, by how many bits it has seen.
-const steps: List<u16> = List.filled_by(memory + 1, seen => u16(2 * 65536 / (2 * seen + 3)))
+// A chance is kept finer than the coder needs, so that small steps aren't rounded away near
+// certainty.
+const chance_bits = 25
+const certain = (1 << chance_bits) - 1
 
-// The low 7 bits count the bits seen, and the other 25 are the chance. That's finer than the coder
-// needs, so that small steps aren't rounded away near certainty.
+// The low 25 bits are the chance, and the top 7 count the bits seen.
 pub type Estimate { state: u32 }
 
-const count_bits = 7
-const certain = (1 << (32 - count_bits)) - 1
+// How far an estimate moves toward a bit, in 65,536ths, by how many bits it has seen.
+fn step(seen: Int) -> Int { 2 * 65536 / (2 * seen + 3) }
 
-pub inline fn Estimate.new() -> Estimate { Estimate { state: 1 << 31 } }
+type Scale = Int where 0 <= it <= 65536
+type Offset = Int where 0 <= it < 1 << 48
 
-pub inline fn Estimate.chance(self) -> Chance { u16(@state >> 16) }
+// Moving the chance and counting the bit come to `(state * scale + offset) >> 16`, where the scale
+// depends on how many bits have been seen, and the offset on the new bit too.
+data Lessons { scales: [Scale; memory + 1], offsets: [[Offset; memory + 1]; 2] }
 
-pub inline fn Estimate.learn(edit self, bit: Bool) {
-  (fraction, seen) = (Int(@state >> count_bits), Int(@state & memory))
-  moved = if bit {
-    fraction + (((certain - fraction) * steps[seen]) >> 16)
-  } else {
-    fraction - ((fraction * steps[seen]) >> 16)
+const lessons = all_lessons()
+
+fn all_lessons() -> Lessons {
+  var all = Lessons { scales: [0; memory + 1], offsets: [[0; memory + 1]; 2] }
+  for seen in 0..=memory {
+    scale = 65536 - step(seen)
+    recount = (min(seen + 1, memory) * 65536 - seen * scale) << chance_bits
+    all.scales[seen] = scale
+    all.offsets[0][seen] = recount + 65535  // This rounds a move down toward the old chance.
+    all.offsets[1][seen] = recount + certain * step(seen)
   }
 
-  @state = u32((moved << count_bits) + min(seen + 1, memory))
+  all
+}
+
+pub inline fn Estimate.new() -> Estimate { Estimate { state: 1 << (chance_bits - 1) } }
+
+pub inline fn Estimate.chance(self) -> Chance { u16.wrap(@state >> (chance_bits - 16)) }
+
+pub inline fn Estimate.learn(edit self, bit: Bool) {
+  seen = @state >> chance_bits
+  @state = u32((Int(@state) * lessons.scales[seen] + lessons.offsets[Int(bit)][seen]) >> 16)
 }
 
 // Codes a bit by this estimate alone, and learns from it.

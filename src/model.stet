@@ -67,7 +67,7 @@ pub inline fn Model.code_span(edit self, edit coder: any Coder, column: Size) {
   }
 }
 
-fn Model.code_wide(edit self, edit coder: any Coder, from: Size, to: Size) {
+simd fn Model.code_wide(edit self, edit coder: any Coder, from: Size, to: Size) {
   for x in from..to {
     @window.set(x, @wide.code(edit coder, edit @escape, @window.wide(x), none, @window.at(x, 0)))
   }
@@ -84,7 +84,7 @@ inline fn Model.code_flat_span(edit self, edit coder: any Coder, from: Size, to:
   is_filled
 }
 
-fn Model.code_narrow(edit self, edit coder: any Coder, from: Size, to: Size) {
+simd fn Model.code_narrow(edit self, edit coder: any Coder, from: Size, to: Size) {
   for x in from..to {
     color = @window.at(x, 0)
     var ruled_out: u32? = none
