@@ -1,6 +1,7 @@
 // Runs the model over a whole picture, in either direction.
 import ./arithmetic { Decoder, Encoder }
 import ./model { Model }
+import ./numbers { Unsigned }
 import ./palette { ColorCount, Grid }
 import ./picture { Side }
 import ./regions { region_side }
@@ -14,8 +15,18 @@ pub fn encode(grid: Grid, is_wide: [Bool]) -> Coding {
   require is_wide.size == regions.count_in(grid)
   claim result.is_wide == is_wide
 
+  match grid.colors.size {
+    0..=256 => encode_as<u8>(grid, is_wide)
+    257..=65536 => encode_as<u16>(grid, is_wide)
+    else => encode_as<u32>(grid, is_wide)
+  }
+}
+
+fn encode_as<N: Unsigned>(grid: Grid, is_wide: [Bool]) -> Coding {
+  claim result.is_wide == is_wide
+
   columns = regions.count_along(grid.width)
-  var model = Model.new(grid.width, grid.colors.size), encoder = Encoder.new()
+  var model = Model.new<N>(grid.width, grid.colors.size), encoder = Encoder.new()
   var costs = List.filled(is_wide.size, 0)
   for y in 0..grid.height {
     first_region = y / region_side * columns
@@ -23,7 +34,7 @@ pub fn encode(grid: Grid, is_wide: [Bool]) -> Coding {
       model.code_regions(edit encoder, is_wide[first_region..first_region + columns])
     }
 
-    model.start_row(grid.row(y))
+    model.start_row(grid.row(y).map(number => N.narrowed(number)))
     for column in 0..columns {
       before = encoder.cost()
       model.code_span(edit encoder, column)
@@ -37,9 +48,9 @@ pub fn encode(grid: Grid, is_wide: [Bool]) -> Coding {
 type RowInRegion = Int where 0 <= it < region_side
 
 // Decodes a body one row at a time.
-pub type Reader { model: Model, decoder: Decoder, row_in_region: RowInRegion }
+pub type Reader<N: Unsigned> { model: Model<N>, decoder: Decoder, row_in_region: RowInRegion }
 
-pub fn Reader.new(width: Side, color_count: ColorCount, body: [u8]) -> Reader {
+pub fn Reader.new<N: Unsigned>(width: Side, color_count: ColorCount, body: [u8]) -> Reader<N> {
   Reader { model: Model.new(width, color_count), decoder: Decoder.new(body), row_in_region: 0 }
 }
 
@@ -51,7 +62,7 @@ pub fn Reader.read_row(edit self) {
 }
 
 // The palette numbers of the row that was just read.
-pub fn Reader.row(self) -> [u32] { @model.row() }
+pub fn Reader.row(self) -> [N] { @model.row() }
 
 // This is 0 after a sound body's last row, and negative once a body has run out.
 pub fn Reader.bytes_left(self) -> Int { @decoder.bytes_left() }

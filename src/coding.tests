@@ -10,10 +10,10 @@ fn size_of(grid: Grid, is_wide: Bool = false) -> Size {
 
 fn expect_round_trip(grid: Grid, is_wide: [Bool]) {
   body = encode(grid, is_wide).body
-  var reader = Reader.new(grid.width, grid.colors.size, body)
+  var reader = Reader.new<u8>(grid.width, grid.colors.size, body)
   for y in 0..grid.height {
     reader.read_row()
-    expect reader.row() == grid.row(y)
+    expect reader.row().map(number => u32(number)) == grid.row(y)
     expect reader.model.is_wide == is_wide.chunk(y / 16, regions.count_along(grid.width))
   }
 

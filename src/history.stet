@@ -2,6 +2,7 @@
 //
 // It's a hash table with one neighborhood in each slot. A newcomer evicts whatever is there, so
 // memory stays fixed, and a collision only costs a worse guess.
+import ./numbers { Unsigned }
 
 const slot_bits = 16
 
@@ -9,9 +10,9 @@ const slot_bits = 16
 // for a neighborhood that hasn't been seen.
 pub type Record = u8 where it < 16
 
-pub data Followers {
-  latest: u32 = 0,
-  earlier: u32 = 0,  // The last color that differed from `latest`, or else `latest` again.
+pub data Followers<N: Unsigned> {
+  latest: N = 0,
+  earlier: N = 0,  // The last color that differed from `latest`, or else `latest` again.
   record: Record = 0,
   streak: u8 = 0,  // How many times in a row the latest color has been right, up to 255.
   tag: u16 = 0,    // More bits of the key, to tell apart neighborhoods that share a slot.
@@ -20,23 +21,25 @@ pub data Followers {
 pub const stance_count = 48
 
 // What the followers have to say about a candidate: where it stands, and how reliable they've been.
-pub inline fn Followers.stance(self, color: u32) -> Size {
+pub inline fn Followers.stance(self, color: N) -> Size {
   claim result < stance_count
 
   standing = if color == @latest { 0 } else if color == @earlier { 1 } else { 2 }
   if @record == 0 { 0 } else { 3 * Int(@record) + standing }
 }
 
-pub type History { slots: List<Followers> } where slots.size == 1 << slot_bits
+pub type History<N: Unsigned> { slots: List<Followers<N>> } where slots.size == 1 << slot_bits
 
-pub fn History.new() -> History { History { slots: List.filled(1 << slot_bits, Followers {}) } }
+pub fn History.new<N: Unsigned>() -> History<N> {
+  History { slots: List.filled(1 << slot_bits, Followers {}) }
+}
 
-pub inline fn History.followers(self, key: u64) -> Followers {
+pub inline fn History.followers(self, key: u64) -> Followers<N> {
   found = @slots[slot_of(key)]
   if found.tag == tag_of(key) { found } else { Followers {} }
 }
 
-pub inline fn History.learn(edit self, key: u64, color: u32) {
+pub inline fn History.learn(edit self, key: u64, color: N) {
   before = @followers(key)
   is_repeat = before.latest == color
   @slots[slot_of(key)] = if before.record == 0 {
@@ -58,9 +61,9 @@ pub inline fn extend_key(key: u64, number: u32) -> u64 {
   (key.rotate_left(23) +% u64(number) +% 1) *% 0x9e37_79b9_7f4a_7c15
 }
 
-pub inline fn key_of(colors: [u32]) -> u64 {
+pub inline fn key_of(colors: [any Unsigned]) -> u64 {
   var key = u64(0)
-  for color in colors { key = extend_key(key, color) }
+  for color in colors { key = extend_key(key, color.widened()) }
   key
 }
 

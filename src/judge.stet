@@ -4,6 +4,7 @@ import ./estimate { Estimate }
 import ./history { Followers, extend_key, stance_count }
 import ./mixer { Mixer, input_count }
 import ./neighborhood { Neighborhood, pattern_count, voter_count }
+import ./numbers { Unsigned }
 
 // Ranks past the first few are rare, so they share what's learned.
 const rank_classes = 4
@@ -18,11 +19,11 @@ const table_bits = 16
 // Each kind of evidence picks one estimate from its table.
 pub type Evidence { contexts: [u16; input_count], mixer: Size } where mixer < mixer_count
 
-pub inline fn evidence<n>(
-  around: Neighborhood<n>,
-  whole: Followers,
-  core: Followers,
-  candidate: u32,
+pub inline fn evidence<N: Unsigned, n>(
+  around: Neighborhood<N, n>,
+  whole: Followers<N>,
+  core: Followers<N>,
+  candidate: N,
   rank: Size,
 ) -> Evidence {
   class = min(rank, rank_classes - 1)
@@ -30,8 +31,8 @@ pub inline fn evidence<n>(
     ((class * pattern_count + around.pattern) << voter_count) + around.votes_for(candidate)
   by_history =
     (class * stance_count + whole.stance(candidate)) * stance_count + core.stance(candidate)
-  by_whole = extend_key(around.whole_key, candidate) >> (64 - table_bits)
-  by_core = extend_key(around.core_key, candidate) >> (64 - table_bits)
+  by_whole = extend_key(around.whole_key, candidate.widened()) >> (64 - table_bits)
+  by_core = extend_key(around.core_key, candidate.widened()) >> (64 - table_bits)
   Evidence {
     contexts: [u16(by_pattern), u16(by_history), u16(by_whole), u16(by_core)],
     mixer: familiarities * class + max(whole.record.bit_width() - 1, 0),

@@ -3,6 +3,7 @@ import ./arithmetic { Coder }
 import ./escape { Escape }
 import ./estimate { Estimate }
 import ./neighborhood { Window, narrow_size, wide_size }
+import ./numbers { Unsigned }
 import ./palette { ColorCount }
 import ./picture { Side }
 import ./ranker { Ranker }
@@ -11,19 +12,19 @@ import ./regions { region_side }
 // Each of the first colors has its own estimates of whether a flat area goes on. The rest share.
 const flat_classes = 256
 
-pub type Model {
-  window: Window,
+pub type Model<N: Unsigned> {
+  window: Window<N>,
   // Which of the regions that the current row crosses use the wide neighborhood.
   pub readonly is_wide: List<Bool>,
   wide_flags: [Estimate; 4],
   flat_spans: [Estimate; flat_classes],
   flat_pixels: [Estimate; flat_classes],
-  narrow: Ranker<narrow_size>,
-  wide: Ranker<wide_size>,
+  narrow: Ranker<N, narrow_size>,
+  wide: Ranker<N, wide_size>,
   escape: Escape,
 } where is_wide.size == regions.count_along(window.width)
 
-pub fn Model.new(width: Side, color_count: ColorCount) -> Model {
+pub fn Model.new<N: Unsigned>(width: Side, color_count: ColorCount) -> Model<N> {
   Model {
     window: Window.new(width),
     is_wide: List.filled(regions.count_along(width), false),
@@ -48,13 +49,13 @@ pub fn Model.code_regions(edit self, edit coder: any Coder, is_wide: [Bool]?) {
 }
 
 // Moves to the next row. An encoder passes the row's colors, and a decoder has none yet.
-pub fn Model.start_row(edit self, colors: [u32]?) {
+pub fn Model.start_row(edit self, colors: [N]?) {
   @window.advance()
   if colors is some(known) { @window.set_row(known) }
 }
 
 // The current row, as far as it has been coded.
-pub fn Model.row(self) -> [u32] { @window.row() }
+pub fn Model.row(self) -> [N] { @window.row() }
 
 // Codes the part of the current row that's in this column of regions.
 pub inline fn Model.code_span(edit self, edit coder: any Coder, column: Size) {
@@ -87,7 +88,7 @@ inline fn Model.code_flat_span(edit self, edit coder: any Coder, from: Size, to:
 simd fn Model.code_narrow(edit self, edit coder: any Coder, from: Size, to: Size) {
   for x in from..to {
     color = @window.at(x, 0)
-    var ruled_out: u32? = none
+    var ruled_out: N? = none
     if @window.is_flat(x, x + 1) {
       flat = @window.at(x - 1, 0)
       if @flat_pixels[flat_class(flat)].code(edit coder, color == flat) {
@@ -102,4 +103,4 @@ simd fn Model.code_narrow(edit self, edit coder: any Coder, from: Size, to: Size
   }
 }
 
-inline fn flat_class(color: u32) -> Size { min(Int(color), flat_classes - 1) }
+inline fn flat_class(color: any Unsigned) -> Size { min(Int(color.widened()), flat_classes - 1) }

@@ -1,5 +1,5 @@
-fn window_of(rows: [List<u32>]) -> Window {
-  var window = Window.new(rows[0].size)
+fn window_of(rows: [List<u32>]) -> Window<u32> {
+  var window = Window.new<u32>(rows[0].size)
   for row in rows {
     window.advance()
     window.set_row(row)

@@ -1,6 +1,7 @@
 // Packs a picture into a file's bytes, and unpacks it.
 import ./coding
 import ./container { Contents, Problem }
+import ./numbers { Unsigned }
 import ./palette
 import ./picture { Picture }
 import ./trials
@@ -20,8 +21,16 @@ pub fn pack(picture: Picture) -> List<u8> {
 pub fn unpack<E>(contents: Contents, on_row: fn([u8]) fails E) fails E | Problem {
   claim never panics
 
+  match contents.colors.size {
+    0..=256 => unpack_as<u8, E>(contents, on_row)
+    257..=65536 => unpack_as<u16, E>(contents, on_row)
+    else => unpack_as<u32, E>(contents, on_row)
+  }
+}
+
+fn unpack_as<N: Unsigned, E>(contents: Contents, on_row: fn([u8]) fails E) fails E | Problem {
   Contents { shape, colors, .. } = contents
-  var reader = coding.Reader.new(shape.width, colors.size, contents.body), raster = List<u8>()
+  var reader = coding.Reader.new<N>(shape.width, colors.size, contents.body), raster = List<u8>()
   for _ in 0..shape.height {
     reader.read_row()
     if reader.bytes_left() < 0 { fail Problem.bad_body }

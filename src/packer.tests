@@ -87,3 +87,13 @@ test "a file of version 1, with both narrow and wide regions, still unpacks" {
   is_wide = trials.best_coding(palette.grid_of(picture)).is_wide
   expect is_wide.has(true) and is_wide.has(false)
 }
+
+test "a palette that just fits a width of number comes back, and so does one that just doesn't" {
+  set_time_limit(120s)
+  count = each(256, 257, 65_536, 65_537)
+
+  // The last color comes once more at the end, away from where it first was.
+  colors = List.filled_by(count, i => u32(i)) + [0, 0, u32(count - 1)]
+  shape = Shape { form: :rgb_alpha, width: colors.size, height: 1, max_sample: 255 }
+  expect_round_trip(shape, colors.flat_map(color => color.le_bytes().list()))
+}

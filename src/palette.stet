@@ -1,4 +1,5 @@
 // Turns a picture's colors into palette numbers, and back.
+import ./numbers { Unsigned }
 import ./picture { ColorSize, Picture, Side }
 
 // All the bytes of a pixel, with the first one lowest. No channel gets special treatment, so two
@@ -71,12 +72,17 @@ pub inline fn color_at(bytes: [u8], position: Size, color_size: ColorSize) -> Co
 pub data UnknownColor {}
 
 // Replaces the contents of `raster` with the bytes of the numbers' colors.
-pub fn paint(numbers: [u32], colors: [Color], color_size: ColorSize, edit raster: List<u8>) {
+pub fn paint(
+  numbers: [any Unsigned],
+  colors: [Color],
+  color_size: ColorSize,
+  edit raster: List<u8>,
+) {
   // With spare bytes at the end, a color of any size can be written by one 64-bit store.
   size = numbers.size * color_size
   raster.grow_to(size + 8, 0)
   for i, number in numbers {
-    raster.store_le64(i * color_size, colors.get(number) else fail UnknownColor {})
+    raster.store_le64(i * color_size, colors.get(number.widened()) else fail UnknownColor {})
   }
 
   raster.truncate(size)

@@ -20,5 +20,5 @@ test "painting a grid gives back the raster" (form: Form, max_sample: MaxSample,
 
 test "a number outside the palette is refused" {
   var raster = List<u8>()
-  expect paint([0, 2], [5, 6], 1, edit raster) fails UnknownColor {}
+  expect paint([u8(0), 2], [5, 6], 1, edit raster) fails UnknownColor {}
 }

@@ -8,6 +8,7 @@ import ./estimate { Estimate }
 import ./history { Followers, History }
 import ./judge { Judge }
 import ./neighborhood { Neighborhood, pattern_count }
+import ./numbers { Unsigned }
 
 // How many candidates the two histories propose, ahead of the neighbors.
 const recalled_count = 4
@@ -16,17 +17,17 @@ const recalled_count = 4
 const sure_streak = 32
 
 // A ranker is for neighborhoods of n pixels.
-pub type Ranker<n> {
+pub type Ranker<N: Unsigned, n> {
   // For each pattern of equalities, the order in which the neighbors are proposed.
   orders: List<[u8; n]>,
-  whole_history: History,
-  core_history: History,
+  whole_history: History<N>,
+  core_history: History<N>,
   judge: Judge,
   by_streak: [Estimate; 9],  // Indexed by the streak's width in bits.
 } where orders.size == pattern_count
   claim every order in @orders { order.all(neighbor => neighbor < n) }
 
-pub fn Ranker.new<n>() -> Ranker<n> {
+pub fn Ranker.new<N: Unsigned, n>() -> Ranker<N, n> {
   var first_order = [u8(0); n]
   for i in 0..n { first_order[i] = u8(i) }
   Ranker {
@@ -40,14 +41,14 @@ pub fn Ranker.new<n>() -> Ranker<n> {
 
 // Codes one pixel and returns its color. A decoder ignores `color`. If the caller has already
 // tried a color and found it wrong, that's `ruled_out`, and it has rank 0.
-pub inline fn Ranker.code<n>(
+pub inline fn Ranker.code(
   edit self,
   edit coder: any Coder,
   edit escape: Escape,
-  around: Neighborhood<n>,
-  ruled_out: u32?,
-  color: u32,
-) -> u32 {
+  around: Neighborhood<N, n>,
+  ruled_out: N?,
+  color: N,
+) -> N {
   whole = @whole_history.followers(around.whole_key)
   var first = ruled_out
   if first is none and whole.streak >= sure_streak {
@@ -59,24 +60,25 @@ pub inline fn Ranker.code<n>(
     first = whole.latest
   }
 
-  coded = @code_rank(edit coder, around, whole, first, color) else escape.code(edit coder, color)
+  coded = @code_rank(edit coder, around, whole, first, color)
+    else N.narrowed(escape.code(edit coder, color.widened()))
   @whole_history.learn(around.whole_key, coded)
   @core_history.learn(around.core_key, coded)
   coded
 }
 
 // Returns the pixel's color, or none if it wasn't a candidate.
-inline fn Ranker.code_rank<n>(
+inline fn Ranker.code_rank(
   edit self,
   edit coder: any Coder,
-  around: Neighborhood<n>,
-  whole: Followers,
-  ruled_out: u32?,
-  color: u32,
-) -> u32? {
+  around: Neighborhood<N, n>,
+  whole: Followers<N>,
+  ruled_out: N?,
+  color: N,
+) -> N? {
   core = @core_history.followers(around.core_key)
   var candidates = Candidates.new()
-  if ruled_out is some(first) { _ = candidates.add(first) }
+  if ruled_out is some(first) { _ = candidates.add(first.widened()) }
   for turn in 0..recalled_count + n {
     invariant candidates.size <= turn + 1
 
@@ -88,7 +90,7 @@ inline fn Ranker.code_rank<n>(
     }
 
     rank = candidates.size
-    if not candidates.add(candidate) { continue }
+    if not candidates.add(candidate.widened()) { continue }
     evidence = judge.evidence(around, whole, core, candidate, rank)
     if @judge.code(edit coder, evidence, candidate == color) {
       // A neighbor that was right moves up a place for this pattern.
@@ -101,7 +103,7 @@ inline fn Ranker.code_rank<n>(
 }
 
 // What followed this very neighborhood comes first, and then what followed its core.
-inline fn recalled(whole: Followers, core: Followers, turn: Size) -> u32? {
+inline fn recalled<N: Unsigned>(whole: Followers<N>, core: Followers<N>, turn: Size) -> N? {
   source = if turn < 2 { whole } else { core }
   if source.record == 0 { return none }
   if turn % 2 == 0 { source.latest } else { source.earlier }

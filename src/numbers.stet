@@ -1,0 +1,22 @@
+// A palette number is kept in the narrowest of u8, u16 and u32 that the palette allows, since the
+// coder's speed depends on how much of what it has learned fits in the cache.
+
+pub trait Unsigned: Addable {
+  widened(self) -> u32
+  narrowed(number: u32) -> Self
+}
+
+pub u8 is Unsigned {
+  inline fn widened(self) -> u32 { self }
+  inline fn narrowed(number: u32) -> u8 { u8(number) }
+}
+
+pub u16 is Unsigned {
+  inline fn widened(self) -> u32 { self }
+  inline fn narrowed(number: u32) -> u16 { u16(number) }
+}
+
+pub u32 is Unsigned {
+  inline fn widened(self) -> u32 { self }
+  inline fn narrowed(number: u32) -> u32 { number }
+}
