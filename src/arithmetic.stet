@@ -2,14 +2,20 @@
 //
 // Each bit narrows the interval to the part that stands for it. Whenever both ends have the same
 // top byte, that byte is settled, and is shifted out.
+import hint
 
 // The chance that a bit is true, in 65,536ths. Even 0 leaves a true bit some room.
 pub type Chance = u16
 
 // The model is written once, against this trait, so packing and unpacking can't drift apart.
 pub trait Coder {
+  const is_encoder: Bool
+
   // An encoder writes `bit` and returns it. A decoder ignores `bit`, and returns the one it reads.
   code(edit self, chance: Chance, bit: Bool) -> Bool
+
+  // An encoder adds what its bits have cost since the last charge to one of the accounts.
+  charge(edit self, edit accounts: [Cost], account: Size)
 }
 
 // Both ends are inclusive.
@@ -41,19 +47,30 @@ inline fn Interval.shift(edit self) -> u8 {
   settled
 }
 
-pub type Encoder { interval: Interval, output: List<u8> } where interval.low < interval.high
+pub type Encoder { interval: Interval, output: List<u8>, charged: Int = 0 }
+  where interval.low < interval.high
 
 pub fn Encoder.new() -> Encoder { Encoder { interval: Interval {}, output: [] } }
 
 pub Encoder is Coder {
+  is_encoder = true
+
   inline fn code(edit self, chance: Chance, bit: Bool) -> Bool {
     @interval.narrow(@interval.split(chance), bit)
     while @interval.is_top_byte_settled() { @output.push(@interval.shift()) }
     bit
   }
+
+  inline fn charge(edit self, edit accounts: [Cost], account: Size) {
+    cost = @cost()
+    accounts[account] += i32(cost - @charged)
+    @charged = cost
+  }
 }
 
-// Costs are in 256ths of a bit.
+// Costs are in 256ths of a bit. A region has 256 pixels, and each takes at most 51 coded bits of
+// at most 32 real ones, so its cost fits with room to spare.
+pub type Cost = i32
 pub const cost_of_bit = 256
 
 // The base-2 logarithms of the numbers from 1 to 2, in steps of a 256th.
@@ -68,6 +85,9 @@ pub inline fn Encoder.cost(self) -> Int {
   fraction = u8.wrap((range << zeros) >> 23)
   cost_of_bit * (8 * @output.size + zeros + 1) - logarithms[fraction]
 }
+
+// Charges the bits so far to no account.
+pub fn Encoder.write_off(edit self) { @charged = @cost() }
 
 // One more byte is enough to point inside the interval, since a decoder supplies zeros after it.
 pub fn Encoder.finish(take self) -> List<u8> {
@@ -89,20 +109,27 @@ pub fn Decoder.new(input: [u8]) -> Decoder {
 }
 
 pub Decoder is Coder {
+  is_encoder = false
+
   inline fn code(edit self, chance: Chance, _bit: Bool) -> Bool {
     split = @interval.split(chance)
     bit = @value <= split
     @interval.narrow(split, bit)
-    while @interval.is_top_byte_settled() {
-      _ = @interval.shift()
-      @value = (@value <<% 8) | u32(@input.get(@position) else 0)
+    if @interval.is_top_byte_settled() {
+      hint.cold_path()
+      while @interval.is_top_byte_settled() {
+        _ = @interval.shift()
+        @value = (@value <<% 8) | u32(@input.get(@position) else 0)
 
-      // One byte too many already shows that the input has run out.
-      if @position <= @input.size + lookahead { @position += 1 }
+        // One byte too many already shows that the input has run out.
+        if @position <= @input.size + lookahead { @position += 1 }
+      }
     }
 
     bit
   }
+
+  inline fn charge(edit self, edit _accounts: [Cost], _account: Size) {}
 }
 
 // This is 0 once all the encoder's bits have been read, and negative if the input was too short.

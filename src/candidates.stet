@@ -1,36 +1,54 @@
 // One pixel's list of likely colors, best first. A color's position in it is its rank.
 //
-// Nearly every pixel has the first color that's proposed, so the list is only built as far as the
-// pixel's own rank.
+// The list is never written out. Its colors are taken one at a time from the proposals, and taking
+// one strikes out every proposal of the same color.
+import masks
+import ./numbers { Unsigned }
 
-// There's room for a color that was tried first, four from history and twelve neighbors.
-pub const capacity = 17
+// There's room for four colors from history and twelve neighbors.
+pub const capacity = 16
 
-type Count = Int where 0 <= it <= capacity
+pub type Turn = u8 where it < capacity
 
-pub type Candidates { slots: [u32; capacity], pub readonly size: Count }
-  // No color appears twice.
-  claim every i in 0..@size {
-    every j in 0..i { @slots[i] != @slots[j] }
+// Each bit of `open` says whether one proposal is still to be considered.
+pub type Candidates<N: Unsigned> { proposals: [N; capacity], open: u16 }
+
+pub inline fn Candidates.new<N: Unsigned>(proposals: [N; capacity], open: u16) -> Candidates<N> {
+  Candidates { proposals, open }
+}
+
+fn Candidates.is_open(self, turn: masks.Lane16) -> Bool { (@open >> turn) & 1 == 1 }
+
+// Whether `after` has lost every proposal of this color, and no other.
+fn is_struck<N: Unsigned>(before: Candidates<N>, after: Candidates<N>, color: N) -> Bool {
+  after.proposals == before.proposals
+    and List
+      .filled_by(capacity, turn => {
+        after.is_open(turn) == (before.is_open(turn) and before.proposals[turn] != color)
+      })
+      .all(is_right => is_right)
+}
+
+// Rules out a color that already has a rank.
+pub inline fn Candidates.strike(edit self, color: N) {
+  tested claim is_struck(old self, self, color)
+
+  same = masks.bitmask_x16(turn => @proposals[turn] == color)
+  @open &= ~same
+}
+
+// The next candidate, and which proposal it was.
+pub inline fn Candidates.next(edit self) -> (N, masks.Lane16)? {
+  // No color appears twice, since a candidate comes from an open proposal and is then struck out.
+  tested claim match result {
+    some((color, turn)) =>
+      (old self).is_open(turn) and color == @proposals[turn] and is_struck(old self, self, color)
+    none => old @open == 0 and @open == 0
   }
 
-pub inline fn Candidates.new() -> Candidates { Candidates { slots: [0; capacity], size: 0 } }
-
-pub fn Candidates.colors(self) -> [u32] { @slots[..@size] }
-
-// Gives the color the next rank, unless it has one already. Returns whether it did.
-pub inline fn Candidates.add(edit self, color: u32) -> Bool {
-  require @size < capacity
-
-  // Only a repeat is turned away, and the ranks that were given out don't change.
-  claim result == not (old self).colors().has(color)
-  claim @colors() == if result { (old self).colors() + [color] } else { (old self).colors() }
-
-  for rank in 0..@size {
-    if @slots[rank] == color { return false }
-  }
-
-  @slots[@size] = color
-  @size += 1
-  true
+  if @open == 0 { return none }
+  turn = @open.trailing_zeros()
+  color = @proposals[turn]
+  @strike(color)
+  (color, turn)
 }

@@ -1,5 +1,5 @@
 // Runs the model over a whole picture, in either direction.
-import ./arithmetic { Decoder, Encoder }
+import ./arithmetic { Cost, Decoder, Encoder }
 import ./model { Model }
 import ./numbers { Unsigned }
 import ./palette { ColorCount, Grid }
@@ -7,7 +7,7 @@ import ./picture { Side }
 import ./regions { region_side }
 
 // A picture's coded pixels, and for each region its neighborhood and what its pixels cost.
-pub data Coding { is_wide: List<Bool>, costs: List<Int>, body: List<u8> }
+pub data Coding { is_wide: List<Bool>, costs: List<Cost>, body: List<u8> }
   where costs.size == is_wide.size
 
 // Encodes the grid, with the wide neighborhood in the regions that `is_wide` marks.
@@ -27,19 +27,16 @@ fn encode_as<N: Unsigned>(grid: Grid, is_wide: [Bool]) -> Coding {
 
   columns = regions.count_along(grid.width)
   var model = Model.new<N>(grid.width, grid.colors.size), encoder = Encoder.new()
-  var costs = List.filled(is_wide.size, 0)
+  var costs = List.filled(is_wide.size, i32(0))
   for y in 0..grid.height {
     first_region = y / region_side * columns
     if y % region_side == 0 {
       model.code_regions(edit encoder, is_wide[first_region..first_region + columns])
+      encoder.write_off()
     }
 
     model.start_row(grid.row(y).map(number => N.narrowed(number)))
-    for column in 0..columns {
-      before = encoder.cost()
-      model.code_span(edit encoder, column)
-      costs[first_region + column] += encoder.cost() - before
-    }
+    model.code_row(edit encoder, edit costs[first_region..first_region + columns])
   }
 
   Coding { is_wide: copy is_wide, costs, body: encoder.finish() }
@@ -57,7 +54,8 @@ pub fn Reader.new<N: Unsigned>(width: Side, color_count: ColorCount, body: [u8])
 pub fn Reader.read_row(edit self) {
   if @row_in_region == 0 { @model.code_regions(edit @decoder, none) }
   @model.start_row(none)
-  for column in 0..@model.is_wide.size { @model.code_span(edit @decoder, column) }
+  var no_costs = List<Cost>()
+  @model.code_row(edit @decoder, edit no_costs)
   @row_in_region = (@row_in_region + 1) % region_side
 }
 

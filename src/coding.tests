@@ -109,3 +109,13 @@ test "the plain encoder agrees on long streaks and on a huge palette too" {
   huge = Grid { width: 20, height: 20, colors: List.filled_by(70_000, i => u64(i)), numbers }
   expect encode(huge, is_wide[..4]).body == plain.encode(huge, is_wide[..4])
 }
+
+test "the plain encoder agrees on the longest streaks, and a decoder recovers from a wrong guess" {
+  set_time_limit(120s)
+
+  // Once the stripes are well learned, a stray pixel comes at every place in a span.
+  grid = drawn(40, 52, (x, y) => if y >= 20 and x == y * 7 % 32 { 3 } else { (x + y) % 3 })
+  is_wide = [each(false, true); 12]
+  expect encode(grid, is_wide).body == plain.encode(grid, is_wide)
+  expect_round_trip(grid, is_wide)
+}

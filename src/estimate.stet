@@ -41,14 +41,23 @@ pub inline fn Estimate.new() -> Estimate { Estimate { state: 1 << (chance_bits -
 
 pub inline fn Estimate.chance(self) -> Chance { u16.wrap(@state >> (chance_bits - 16)) }
 
-pub inline fn Estimate.learn(edit self, bit: Bool) {
-  seen = @state >> chance_bits
+// The chance in 4,096ths.
+pub inline fn Estimate.rough_chance(self) -> Size { (Int(@state) >> (chance_bits - 12)) % 4096 }
+
+pub inline fn Estimate.learn(edit self, bit: Bool) { @apply(@state >> chance_bits, bit) }
+
+inline fn Estimate.apply(edit self, seen: Size, bit: Bool) {
   @state = u32((Int(@state) * lessons.scales[seen] + lessons.offsets[Int(bit)][seen]) >> 16)
 }
 
 // Codes a bit by this estimate alone, and learns from it.
 pub inline fn Estimate.code(edit self, edit coder: any Coder, bit: Bool) -> Bool {
-  coded = coder.code(@chance(), bit)
-  @learn(coded)
-  coded
+  if coder.code(@chance(), bit) {
+    // Such a bit is mostly true, many times in a row, so each step shouldn't wait for a lookup.
+    if @state >= memory << chance_bits { @apply(memory, true) } else { @learn(true) }
+    true
+  } else {
+    @learn(false)
+    false
+  }
 }

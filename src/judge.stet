@@ -1,55 +1,63 @@
 // Judges how likely a candidate is to be the pixel's color, given that the ones before it weren't.
 import ./arithmetic { Coder }
 import ./estimate { Estimate }
-import ./history { Followers, extend_key, stance_count }
-import ./mixer { Mixer, input_count }
-import ./neighborhood { Neighborhood, pattern_count, voter_count }
-import ./numbers { Unsigned }
+import ./history { Stance, stance_count }
+import ./mixer { Mixer, odds_of }
+import ./neighborhood { Votes, pattern_count, voter_count }
 
 // Ranks past the first few are rare, so they share what's learned.
 const rank_classes = 4
+pub const last_rank_class = rank_classes - 1
+
+pub type RankClass = Int where 0 <= it <= last_rank_class
 
 // There's a mixer for each class of rank, and for how often the neighborhood has been seen.
 const familiarities = 4
 const mixer_count = rank_classes * familiarities
 
-// Each kind of evidence has a table of estimates of this size.
+// The hashed kinds of evidence each have a table of estimates of this size.
 const table_bits = 16
 
-// Each kind of evidence picks one estimate from its table.
-pub type Evidence { contexts: [u16; input_count], mixer: Size } where mixer < mixer_count
+// What a neighborhood says about a candidate. `by_whole` and `by_core` are hashes of the two.
+pub data Evidence { pattern: u8, votes: Votes, by_whole: u16, by_core: u16 }
 
-pub inline fn evidence<N: Unsigned, n>(
-  around: Neighborhood<N, n>,
-  whole: Followers<N>,
-  core: Followers<N>,
-  candidate: N,
-  rank: Size,
-) -> Evidence {
-  class = min(rank, rank_classes - 1)
-  by_pattern =
-    ((class * pattern_count + around.pattern) << voter_count) + around.votes_for(candidate)
-  by_history =
-    (class * stance_count + whole.stance(candidate)) * stance_count + core.stance(candidate)
-  by_whole = extend_key(around.whole_key, candidate.widened()) >> (64 - table_bits)
-  by_core = extend_key(around.core_key, candidate.widened()) >> (64 - table_bits)
-  Evidence {
-    contexts: [u16(by_pattern), u16(by_history), u16(by_whole), u16(by_core)],
-    mixer: familiarities * class + max(whole.record.bit_width() - 1, 0),
+inline fn Evidence.by_pattern(self) -> Size { (Int(@pattern) << voter_count) + @votes }
+
+// The key is a neighborhood's, extended by the candidate.
+pub inline fn context_of(key: u64) -> u16 { u16(key >> (64 - table_bits)) }
+
+pub type Judge {
+  mixers: [Mixer; mixer_count],
+  by_history: [Estimate; rank_classes * stance_count * stance_count],
+  by_pattern: [[Estimate; pattern_count << voter_count]; rank_classes],
+  by_whole: [Estimate; 1 << table_bits],
+  by_core: [Estimate; 1 << table_bits],
+}
+
+pub inline fn Judge.new() -> Judge {
+  Judge {
+    mixers: [Mixer.new(); mixer_count],
+    by_history: [Estimate.new(); rank_classes * stance_count * stance_count],
+    by_pattern: [[Estimate.new(); pattern_count << voter_count]; rank_classes],
+    by_whole: [Estimate.new(); 1 << table_bits],
+    by_core: [Estimate.new(); 1 << table_bits],
   }
 }
 
-// Where the estimate for one kind of evidence is. The tables are stored back to back.
-inline fn Evidence.place(self, kind: Size) -> Size { (kind << table_bits) + @contexts[kind] }
+type Familiarity = u8 where it < familiarities
+const familiarity_by_stance: [Familiarity; stance_count] = all_familiarities()
 
-pub type Judge { estimates: List<Estimate>, mixers: [Mixer; mixer_count] }
-  where estimates.size == input_count << table_bits
+fn all_familiarities() -> [Familiarity; stance_count] {
+  var all: [Familiarity; stance_count] = [0; stance_count]
+  for stance in 3..stance_count { all[stance] = u8((stance / 3).bit_width() - 1) }
+  all
+}
 
-pub fn Judge.new() -> Judge {
-  Judge {
-    estimates: List.filled(input_count << table_bits, Estimate.new()),
-    mixers: [Mixer.new(); mixer_count],
-  }
+// Starts to fetch the estimates for a first candidate.
+pub inline fn Judge.prefetch(self, evidence: Evidence) {
+  @by_whole.prefetch(evidence.by_whole)
+  @by_core.prefetch(evidence.by_core)
+  @by_pattern[0].prefetch(evidence.by_pattern())
 }
 
 // Codes whether a candidate is right, and learns from it.
@@ -57,11 +65,33 @@ pub inline fn Judge.code(
   edit self,
   edit coder: any Coder,
   evidence: Evidence,
+  stances: (Stance, Stance),
+  class: RankClass,
   is_right: Bool,
 ) -> Bool {
-  var chances = [u16(0); input_count]
-  for kind in 0..input_count { chances[kind] = @estimates[evidence.place(kind)].chance() }
-  coded = @mixers[evidence.mixer].code(edit coder, chances, is_right)
-  for kind in 0..input_count { @estimates[evidence.place(kind)].learn(coded) }
-  coded
+  (whole_stance, core_stance) = stances
+  edit by_whole = @by_whole[evidence.by_whole]
+  edit by_core = @by_core[evidence.by_core]
+  edit by_pattern = @by_pattern[class][evidence.by_pattern()]
+  edit by_history = @by_history[(class * stance_count + whole_stance) * stance_count + core_stance]
+  edit mixer = @mixers[familiarities * class + familiarity_by_stance[whole_stance]]
+  inputs = [odds_of(by_pattern), odds_of(by_history), odds_of(by_whole), odds_of(by_core)]
+  blend = mixer.blend(inputs)
+
+  // With a branch for each outcome, the processor can learn before the bit has been decoded.
+  if coder.code(blend, is_right) {
+    by_pattern.learn(true)
+    by_history.learn(true)
+    by_whole.learn(true)
+    by_core.learn(true)
+    mixer.learn(inputs, blend, true)
+    true
+  } else {
+    by_pattern.learn(false)
+    by_history.learn(false)
+    by_whole.learn(false)
+    by_core.learn(false)
+    mixer.learn(inputs, blend, false)
+    false
+  }
 }

@@ -1,5 +1,6 @@
 // The fewcolor command. This is the only module that touches files.
 import cli
+import cores
 import io
 import system
 import ./container
@@ -66,6 +67,8 @@ fn run(command: Command) {
 }
 
 fn main() -> u8 {
+  // The coder's tables about fill a core's cache, and only spread evenly over it in huge pages.
+  cores.use_huge_pages()
   options = cli.read<Options>("fewcolor") catch e { return cli.report(e) }
   run(options.command) catch failure {
     return match failure {

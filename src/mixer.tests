@@ -13,7 +13,13 @@ test "one good input among bad ones is enough" {
   for _ in 0..8000 {
     bit = rng.below(2) == 1
     good: Chance = if bit { 60_000 } else { 5000 }
-    _ = mixer.code(edit encoder, [u16(rng.below(65536)), good, 32768, 65535], bit)
+    var inputs: [Odds; input_count] = [0; input_count]
+    for i, chance in [u16(rng.below(65536)), good, 32768, 65535] {
+      inputs[i] = i32(odds_by_chance[chance >> 4])
+    }
+
+    blend = mixer.blend(inputs)
+    mixer.learn(inputs, blend, encoder.code(blend, bit))
   }
 
   // With no help, these bits would take 1,000 bytes.

@@ -1,16 +1,16 @@
 // Codes a picture's palette numbers row by row, learning as it goes.
-import ./arithmetic { Coder }
+import hint
+import ./arithmetic { Coder, Cost }
 import ./escape { Escape }
 import ./estimate { Estimate }
-import ./neighborhood { Window, narrow_size, wide_size }
+import ./guesser { Guesser }
+import ./neighborhood { narrow_size, wide_size }
 import ./numbers { Unsigned }
 import ./palette { ColorCount }
 import ./picture { Side }
-import ./ranker { Ranker }
+import ./ranker { Ranker, flat_class, flat_classes }
 import ./regions { region_side }
-
-// Each of the first colors has its own estimates of whether a flat area goes on. The rest share.
-const flat_classes = 256
+import ./window { Window }
 
 pub type Model<N: Unsigned> {
   window: Window<N>,
@@ -18,10 +18,10 @@ pub type Model<N: Unsigned> {
   pub readonly is_wide: List<Bool>,
   wide_flags: [Estimate; 4],
   flat_spans: [Estimate; flat_classes],
-  flat_pixels: [Estimate; flat_classes],
-  narrow: Ranker<N, narrow_size>,
-  wide: Ranker<N, wide_size>,
+  narrow: Box<Ranker<N, narrow_size>>,
+  wide: Box<Ranker<N, wide_size>>?,  // Like the guesser, it's made when it's first needed.
   escape: Escape,
+  guesser: Box<Guesser<N>>?,
 } where is_wide.size == regions.count_along(window.width)
 
 pub fn Model.new<N: Unsigned>(width: Side, color_count: ColorCount) -> Model<N> {
@@ -30,10 +30,10 @@ pub fn Model.new<N: Unsigned>(width: Side, color_count: ColorCount) -> Model<N> 
     is_wide: List.filled(regions.count_along(width), false),
     wide_flags: [Estimate.new(); 4],
     flat_spans: [Estimate.new(); flat_classes],
-    flat_pixels: [Estimate.new(); flat_classes],
     narrow: Ranker.new(),
-    wide: Ranker.new(),
+    wide: none,
     escape: Escape.new(color_count),
+    guesser: none,
   }
 }
 
@@ -57,50 +57,83 @@ pub fn Model.start_row(edit self, colors: [N]?) {
 // The current row, as far as it has been coded.
 pub fn Model.row(self) -> [N] { @window.row() }
 
-// Codes the part of the current row that's in this column of regions.
-pub inline fn Model.code_span(edit self, edit coder: any Coder, column: Size) {
-  from = column * region_side
-  to = min(from + region_side, @window.width)
-  if @is_wide[column] {
-    @code_wide(edit coder, from, to)
-  } else if not @code_flat_span(edit coder, from, to) {
-    @code_narrow(edit coder, from, to)
-  }
-}
+// Codes the current row. An encoder adds what each span costs to its column in `costs`.
+pub simd fn Model.code_row(edit self, edit coder: any Coder, edit costs: [Cost]) {
+  var column: Size = 0
+  while column < @is_wide.size {
+    if @is_wide[column] {
+      edit wide = made(edit @wide, () => Ranker.new<N, wide_size>())
+      code_span(edit wide.value, edit @window, edit @guesser, edit coder, edit @escape, column)
+    } else {
+      if @window.is_flat(column) {
+        (stop, is_broken) = @code_flat_spans(edit coder, column, edit costs)
+        column = stop
+        if not is_broken { continue }
+      }
 
-simd fn Model.code_wide(edit self, edit coder: any Coder, from: Size, to: Size) {
-  for x in from..to {
-    @window.set(x, @wide.code(edit coder, edit @escape, @window.wide(x), none, @window.at(x, 0)))
+      code_span(edit @narrow.value, edit @window, edit @guesser, edit coder, edit @escape, column)
+    }
+
+    coder.charge(edit costs, column)
+    column += 1
   }
 }
 
 // Most of a diagram is flat, and a flat neighborhood's first candidate is its one color. So where
 // a whole span's surroundings are flat, a single bit says that all its pixels have rank 0.
-// Returns whether that bit settled the span.
-inline fn Model.code_flat_span(edit self, edit coder: any Coder, from: Size, to: Size) -> Bool {
-  if not @window.is_flat(from, to) { return false }
-  flat = @window.at(from - 1, 0)
-  is_filled = @flat_spans[flat_class(flat)].code(edit coder, @window.is_filled(from, to, flat))
-  if is_filled { @window.fill(from, to, flat) }
-  is_filled
-}
-
-simd fn Model.code_narrow(edit self, edit coder: any Coder, from: Size, to: Size) {
-  for x in from..to {
-    color = @window.at(x, 0)
-    var ruled_out: N? = none
-    if @window.is_flat(x, x + 1) {
-      flat = @window.at(x - 1, 0)
-      if @flat_pixels[flat_class(flat)].code(edit coder, color == flat) {
-        @window.set(x, flat)
-        continue
-      }
-
-      ruled_out = flat
-    }
-
-    @window.set(x, @narrow.code(edit coder, edit @escape, @window.narrow(x), ruled_out, color))
+//
+// This codes such spans from `first` on. It returns the column where they stop, and whether that's
+// because a span's bit was false.
+simd fn Model.code_flat_spans<N: Unsigned, C: Coder>(
+  edit self,
+  edit coder: C,
+  first: Size,
+  edit costs: [Cost],
+) -> (Size, Bool) {
+  hint.no_inline()
+  flat = @window.before(first)
+  edit estimate = @flat_spans[flat_class(flat)]
+  for column in first..@is_wide.size {
+    if @is_wide[column] or not @window.is_flat_above(column, flat) { return (column, false) }
+    is_filled = estimate.code(edit coder, C.is_encoder and @window.is_filled(column, flat))
+    if not is_filled { return (column, true) }
+    if not C.is_encoder { @window.set_span(column, [flat; region_side]) }
+    coder.charge(edit costs, column)
   }
+
+  (@is_wide.size, false)
 }
 
-inline fn flat_class(color: any Unsigned) -> Size { min(Int(color.widened()), flat_classes - 1) }
+inline fn code_span<N: Unsigned, n, C: Coder>(
+  edit ranker: Ranker<N, n>,
+  edit window: Window<N>,
+  edit guesses: Box<Guesser<N>>?,
+  edit coder: C,
+  edit escape: Escape,
+  column: Size,
+) {
+  size = window.span_size(column)
+  window.cut(column, n, edit ranker.patch)
+  is_busy = ranker.patch.is_busy(size)
+  if C.is_encoder {
+    return ranker.code_span(edit coder, edit escape, size, is_busy)
+  }
+
+  if is_busy {
+    edit known = made(edit guesses, () => Guesser.new<N>())
+    key = guesser.key_of(ranker.patch)
+    is_likely = known.guess(key, n == wide_size, edit ranker.patch)
+    ranker.code_span(edit coder, edit escape, size, is_likely)
+    known.learn(key, ranker.patch.span())
+  } else {
+    ranker.code_span(edit coder, edit escape, size, false)
+  }
+
+  window.set_span(column, ranker.patch.span())
+}
+
+inline fn made<T: Owned>(edit slot: T?, make: fn() -> T) -> edit T {
+  if slot is none { slot = make() }
+  edit value = slot else panic("it was just made")
+  value
+}

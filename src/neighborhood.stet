@@ -1,131 +1,175 @@
 // The pixels near the one being coded, and the pattern of equalities among them.
 //
 // Neighbors are named by the compass: `w` is to the left, `n` is above, and `nn` is two above.
-import ./history { key_of }
+// A neighborhood is named by its size, which is either `narrow_size` or `wide_size`.
+import masks
+import ./history { extend_key }
 import ./numbers { Unsigned }
-import ./picture { Side }
-import ./regions { period }
-
-// How far a neighbor can be, up or to either side.
-const reach = period
-
-type Phase = Int where 0 <= it < period
-
-// The row being coded and the rows just above it. It's all of a picture that a decoder holds.
-// Each row has a margin on both sides, and anything outside the picture counts as color 0.
-pub type Window<N: Unsigned> {
-  pub readonly width: Side,
-  row_phase: Phase,  // How many rows have been started, modulo the period.
-  rows: [List<N>; reach + 1],
-} where rows.all(row => row.size == width + 2 * reach)
-
-pub fn Window.new<N: Unsigned>(width: Side) -> Window<N> {
-  Window { width, row_phase: 0, rows: [List.filled(width + 2 * reach, N.narrowed(0)); reach + 1] }
-}
-
-// Moves down a row. The new row has stale colors until they're set.
-// allow(slow-guard): it checks the sizes of five rows, once for each row of the picture.
-pub fn Window.advance(edit self) {
-  @rows.rotate_right(1)
-  @row_phase = (@row_phase + 1) % period
-}
-
-pub fn Window.row(self) -> [N] { @rows[0][reach..reach + @width] }
-
-pub fn Window.set_row(edit self, colors: [N]) { @rows[0][reach..reach + @width].copy_from(colors) }
-
-pub inline fn Window.set(edit self, x: Size, color: N) { @rows[0][x + reach] = color }
-
-pub inline fn Window.at(self, x: Int, up: Size) -> N { @rows[up][x + reach] }
-
-pub const pattern_count = 256
-
-pub data Neighborhood<N: Unsigned, n> {
-  colors: [N; n],
-  pattern: u8,  // Each bit says whether one pair of neighbors is equal.
-  whole_key: u64,  // A hash of all the colors.
-  core_key: u64,  // A hash of the few that matter most, for when the whole hasn't been seen before.
-}
-
-pub const voter_count = 6
-
-// Each bit says whether one of the first few neighbors has this color.
-pub inline fn Neighborhood.votes_for(self, color: N) -> Size {
-  claim result < 1 << voter_count
-
-  var votes = 0
-  for i in 0..voter_count { votes += Int(@colors[i] == color) << i }
-  votes
-}
+import ./regions { period, region_side }
 
 pub const narrow_size = 6
-
-pub inline fn Window.narrow(self, x: Size) -> Neighborhood<N, narrow_size> {
-  (w, ww) = (@at(x - 1, 0), @at(x - 2, 0))
-  (nw, n, ne, nn) = (@at(x - 1, 1), @at(x, 1), @at(x + 1, 1), @at(x, 2))
-  Neighborhood {
-    colors: [w, n, ne, nw, ww, nn],
-    pattern: bits([w == n, w == nw, w == ne, n == nw, n == ne, nw == ne, w == ww, n == nn]),
-    whole_key: key_of([w, n, ne, nw, ww, nn]),
-    core_key: key_of([w, n]),
-  }
-}
-
 pub const wide_size = 12
+pub const pattern_count = 256
+pub const voter_count = 6
 
-// In checkered shading the nearest pixels are the least like this one. So this neighborhood adds
-// the ones that are half a period and a whole period away, and puts them first.
-pub inline fn Window.wide(self, x: Size) -> Neighborhood<N, wide_size> {
-  (w, ww, w4) = (@at(x - 1, 0), @at(x - 2, 0), @at(x - period, 0))
-  (nw, n, ne) = (@at(x - 1, 1), @at(x, 1), @at(x + 1, 1))
-  (nnww, nn, nnee) = (@at(x - 2, 2), @at(x, 2), @at(x + 2, 2))
-  (nw4, n4, ne4) = (@at(x - period, period), @at(x, period), @at(x + period, period))
+// How far a neighbor can be, up or to either side.
+pub const reach = period
 
-  // A pixel's place in the dither's cell decides how soon it changes as the shade does.
-  phase = N.narrowed(u32(@row_phase * period + x % period))
-  Neighborhood {
-    colors: [w4, n4, nnww, nnee, ww, nn, nw, ne, w, n, nw4, ne4],
-    pattern: bits([
-      w4 == n4,
-      w4 == nw4,
-      n4 == nw4,
-      n4 == ne4,
-      nnww == nnee,
-      ww == nn,
-      nw == ne,
-      w == n,
-    ]),
-    whole_key: key_of([w4, n4, nnww, nnee, ww, nn, nw, ne, w, n]),
-    core_key: key_of([w, n, phase]),
+// A span is the part of a row that's in one region.
+pub type Span<N> = [N; region_side]
+pub type SpanSize = Int where 0 <= it <= region_side
+pub type Place = Int where 0 <= it < region_side
+type PlaceOrAhead = Int where 0 <= it < region_side + 2
+
+pub type Phase = Int where 0 <= it < period
+pub type Votes = u8 where it < 1 << voter_count
+
+pub const patch_width = 2 * region_side
+
+// A copy of a span and all its neighbors. Each row starts `reach` pixels before the span. With one
+// small block of a fixed size, the hot loop needs no bounds checks, and no register for each row.
+pub data Patch<N: Unsigned> {
+  row: [N; patch_width] = [0; patch_width],
+  up1: [N; patch_width] = [0; patch_width],
+  up2: [N; patch_width] = [0; patch_width],
+  up4: [N; patch_width] = [0; patch_width],
+  row_phase: Phase = 0,
+  // `compare_above` sets these.
+  patterns_above: [u8; region_side] = [0; region_side],
+  flat_above: u16 = 0,  // A bit for each pixel whose neighbors above all have one color.
+}
+
+pub inline fn Patch.at(self, x: Place) -> N { @row[reach + x] }
+
+pub inline fn Patch.set(edit self, x: Place, color: N) { @row[reach + x] = color }
+
+pub inline fn Patch.span(self) -> Span<N> {
+  var span: Span<N> = [0; region_side]
+  span.copy_from(@row[reach..reach + region_side])
+  span
+}
+
+pub inline fn Patch.set_span(edit self, span: [N]) {
+  require span.size == region_side
+
+  @row[reach..reach + region_side].copy_from(span)
+}
+
+inline fn Patch.w(self, x: PlaceOrAhead) -> N { @row[reach + x - 1] }
+inline fn Patch.ww(self, x: PlaceOrAhead) -> N { @row[reach + x - 2] }
+inline fn Patch.w4(self, x: PlaceOrAhead) -> N { @row[reach + x - 4] }
+inline fn Patch.nw(self, x: PlaceOrAhead) -> N { @up1[reach + x - 1] }
+pub inline fn Patch.n(self, x: PlaceOrAhead) -> N { @up1[reach + x] }
+inline fn Patch.ne(self, x: PlaceOrAhead) -> N { @up1[reach + x + 1] }
+inline fn Patch.nnww(self, x: PlaceOrAhead) -> N { @up2[reach + x - 2] }
+inline fn Patch.nn(self, x: PlaceOrAhead) -> N { @up2[reach + x] }
+inline fn Patch.nnee(self, x: PlaceOrAhead) -> N { @up2[reach + x + 2] }
+inline fn Patch.nw4(self, x: PlaceOrAhead) -> N { @up4[reach + x - 4] }
+inline fn Patch.n4(self, x: PlaceOrAhead) -> N { @up4[reach + x] }
+inline fn Patch.ne4(self, x: PlaceOrAhead) -> N { @up4[reach + x + 4] }
+
+// Four other colors, and then a pixel's neighbors. Zeros fill out a narrow neighborhood.
+//
+// In checkered shading the nearest pixels are the least like this one. So the wide neighborhood
+// adds the ones that are half a period and a whole period away, and puts them first.
+pub inline fn Patch.neighbors_after(self, size: Size, x: Place, others: [N; 4]) -> [N; 16] {
+  [a, b, c, d] = others
+  (w, ww, nw, n, ne, nn) = (@w(x), @ww(x), @nw(x), @n(x), @ne(x), @nn(x))
+  if size == narrow_size {
+    [a, b, c, d, w, n, ne, nw, ww, nn, 0, 0, 0, 0, 0, 0]
+  } else {
+    [a, b, c, d, @w4(x), @n4(x), @nnww(x), @nnee(x), ww, nn, nw, ne, w, n, @nw4(x), @ne4(x)]
   }
 }
 
-// Whether every pixel that's known in the narrow neighborhoods of `from..to` has one color.
-pub inline fn Window.is_flat(self, from: Size, to: Size) -> Bool {
-  color = @at(from - 1, 0)
-  @at(from - 2, 0) == color
-    and is_all(@rows[1][from + reach - 1..to + reach + 1], color)
-    and is_all(@rows[2][from + reach..to + reach], color)
+// Works out the half of each pixel's pattern that only depends on the rows above.
+pub inline fn Patch.compare_above(edit self, size: Size) {
+  var found = [u8(0); region_side]
+  for x in 0..region_side {
+    found[x] = flag(@nw(x) == @ne(x), 16)
+      | if size == narrow_size {
+        flag(@n(x) == @nw(x), 32) | flag(@n(x) == @ne(x), 64) | flag(@n(x) == @nn(x), 128)
+      } else {
+        flag(@n4(x) == @nw4(x), 32) | flag(@n4(x) == @ne4(x), 64) | flag(@nnww(x) == @nnee(x), 128)
+      }
+  }
+
+  @patterns_above = found
+  @flat_above = if size == narrow_size { masks.bitmask_x16(x => found[x] == 0xf0) } else { 0 }
 }
 
-// Whether the pixels `from..to` of the current row all have this color.
-pub inline fn Window.is_filled(self, from: Size, to: Size, color: N) -> Bool {
-  is_all(@rows[0][from + reach..to + reach], color)
+// Each bit says whether one pair of neighbors is equal.
+pub inline fn Patch.pattern(self, size: Size, x: Place) -> u8 {
+  @patterns_above[x]
+    | flag(@w(x) == @n(x), 1)
+    | if size == narrow_size {
+      flag(@w(x) == @nw(x), 2) | flag(@w(x) == @ne(x), 4) | flag(@w(x) == @ww(x), 8)
+    } else {
+      flag(@w4(x) == @n4(x), 2) | flag(@w4(x) == @nw4(x), 4) | flag(@ww(x) == @nn(x), 8)
+    }
 }
 
-pub inline fn Window.fill(edit self, from: Size, to: Size, color: N) {
-  @rows[0][from + reach..to + reach].fill(color)
+// Each bit says whether one of the first few neighbors has this color.
+pub inline fn Patch.votes_for(self, size: Size, x: Place, color: N) -> Votes {
+  (a, b, c, d) = if size == narrow_size {
+    (@w(x), @n(x), @ne(x), @nw(x))
+  } else {
+    (@w4(x), @n4(x), @nnww(x), @nnee(x))
+  }
+
+  flag(a == color, 1)
+    | flag(b == color, 2)
+    | flag(c == color, 4)
+    | flag(d == color, 8)
+    | flag(@ww(x) == color, 16)
+    | flag(@nn(x) == color, 32)
 }
 
-// This has no early exit, so that it can be vectorized.
-inline fn is_all<N: Unsigned>(colors: [N], color: N) -> Bool {
-  var differences = false
-  for each in colors { differences |= each != color }
-  not differences
+inline fn flag(is_set: Bool, bit: u8) -> u8 {
+  if is_set { bit } else { 0 }
 }
 
-inline fn bits(flags: [Bool; 8]) -> u8 {
-  var packed = u8(0)
-  for i in 0..8 { packed |= u8(Int(flags[i]) << i) }
-  packed
+// Whether a pixel's narrow neighborhood has only one color.
+pub inline fn Patch.is_flat(self, x: Place) -> Bool {
+  @patterns_above[x] == 0xf0 and @w(x) == @n(x) and @w(x) == @ww(x)
+}
+
+// How many pixels in a row, from this one on, are flat above.
+pub inline fn Patch.flat_run(self, x: Place) -> Size { (~(u32(@flat_above) >> x)).trailing_zeros() }
+
+// Whether so many of a span's pixels have to be ranked that it pays to hash them all at once.
+pub inline fn Patch.is_busy(self, span_size: SpanSize) -> Bool {
+  span_size - @flat_above.count_ones() > region_side / 2
+}
+
+// A hash of the narrow neighborhood's colors.
+pub inline fn Patch.narrow_key(self, x: Place) -> u64 {
+  extend_twice(extend_twice(extend_twice(0, @w(x), @n(x)), @ne(x), @nw(x)), @ww(x), @nn(x))
+}
+
+// The wide neighborhood is hashed in three stages, from the farthest colors in. The first can run
+// two pixels ahead of the coder, and the second one ahead.
+pub inline fn Patch.far_key(self, x: PlaceOrAhead) -> u64 {
+  extend_twice(extend_twice(0, @w4(x), @n4(x)), @nnww(x), @nnee(x))
+}
+
+pub inline fn Patch.middle_key(self, x: PlaceOrAhead, far_key: u64) -> u64 {
+  extend_twice(extend_twice(far_key, @ww(x), @nn(x)), @nw(x), @ne(x))
+}
+
+pub inline fn Patch.wide_key(self, x: Place, middle_key: u64) -> u64 {
+  extend_twice(middle_key, @w(x), @n(x))
+}
+
+// A hash of the few that matter most, for when the whole hasn't been seen before.
+pub inline fn Patch.core_key(self, size: Size, x: Place) -> u64 {
+  key = extend_twice(0, @w(x), @n(x))
+  if size == narrow_size { key } else { extend_key(key, @phase(x)) }
+}
+
+// A pixel's place in the dither's cell decides how soon it changes as the shade does.
+pub inline fn Patch.phase(self, x: Place) -> u32 { u32(@row_phase * period + x % period) }
+
+inline fn extend_twice<N: Unsigned>(key: u64, first: N, second: N) -> u64 {
+  extend_key(extend_key(key, first.widened()), second.widened())
 }

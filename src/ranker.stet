@@ -1,14 +1,18 @@
 // Ranks a pixel's likely colors, and codes the rank of the color that it has.
 //
 // A rank is coded in unary: each candidate in turn gets a bit that says whether it's the one.
+// Nearly every pixel has its first candidate, so that one is found without building the list.
+import hint
 import ./arithmetic { Coder }
-import ./candidates { Candidates }
+import ./candidates { Candidates, Turn, capacity }
 import ./escape { Escape }
 import ./estimate { Estimate }
-import ./history { Followers, History }
-import ./judge { Judge }
-import ./neighborhood { Neighborhood, pattern_count }
+import ./history { Followers, History, longest_streak }
+import ./judge { Evidence, Judge, RankClass, last_rank_class }
+import ./neighborhood { Patch, Place, SpanSize, narrow_size, pattern_count, reach }
 import ./numbers { Unsigned }
+import ./outlook { Outlook }
+import ./regions { region_side }
 
 // How many candidates the two histories propose, ahead of the neighbors.
 const recalled_count = 4
@@ -16,95 +20,213 @@ const recalled_count = 4
 // A color that has followed a neighborhood this many times in a row needs no second opinion.
 const sure_streak = 32
 
-// A ranker is for neighborhoods of n pixels.
-pub type Ranker<N: Unsigned, n> {
-  // For each pattern of equalities, the order in which the neighbors are proposed.
-  orders: List<[u8; n]>,
-  whole_history: History<N>,
-  core_history: History<N>,
-  judge: Judge,
-  by_streak: [Estimate; 9],  // Indexed by the streak's width in bits.
-} where orders.size == pattern_count
-  claim every order in @orders { order.all(neighbor => neighbor < n) }
+// Each of the first colors has its own estimates of whether a flat area goes on. The rest share.
+pub const flat_classes = 256
 
-pub fn Ranker.new<N: Unsigned, n>() -> Ranker<N, n> {
-  var first_order = [u8(0); n]
-  for i in 0..n { first_order[i] = u8(i) }
-  Ranker {
-    orders: List.filled(pattern_count, first_order),
-    whole_history: History.new(),
-    core_history: History.new(),
-    judge: Judge.new(),
-    by_streak: [Estimate.new(); 9],
-  }
+pub inline fn flat_class(color: any Unsigned) -> Size {
+  min(Int(color.widened()), flat_classes - 1)
 }
 
-// Codes one pixel and returns its color. A decoder ignores `color`. If the caller has already
-// tried a color and found it wrong, that's `ruled_out`, and it has rank 0.
-pub inline fn Ranker.code(
+// A ranker is for neighborhoods of n pixels. It's one block, so one register reaches all of it.
+pub type Ranker<N: Unsigned, n> {
+  pub patch: Patch<N>,  // The span to code.
+  outlook: Outlook,
+  was_judging: Bool,         // Whether the last span needed the judge.
+  by_streak: [Estimate; 9],  // Indexed by the streak's width in bits.
+  flat_pixels: [Estimate; flat_classes],
+  // For each pattern of equalities, the order of the proposals. The recalled ones stay first.
+  orders: [[Turn; capacity]; pattern_count],
+  judge: Judge,
+  whole_history: History<N>,
+  core_history: History<N>,
+}
+
+pub fn Ranker.new<N: Unsigned, n>() -> Box<Ranker<N, n>> {
+  Box.of(Ranker {
+    patch: Patch {},
+    outlook: Outlook {},
+    was_judging: false,
+    by_streak: [Estimate.new(); 9],
+    flat_pixels: [Estimate.new(); flat_classes],
+    orders: [[0, 1, 2, 3, 4, 5, 6, 7, 8, 9, 10, 11, 12, 13, 14, 15]; pattern_count],
+    judge: Judge.new(),
+    whole_history: History.new(),
+    core_history: History.new(),
+  })
+}
+
+// Codes the first `size` pixels of the patch's span, and leaves their colors there. `looks_ahead`
+// only affects the speed. It pays if the colors that are there now are mostly right.
+pub simd fn Ranker.code_span(
   edit self,
   edit coder: any Coder,
   edit escape: Escape,
-  around: Neighborhood<N, n>,
-  ruled_out: N?,
-  color: N,
+  size: SpanSize,
+  looks_ahead: Bool,
+) {
+  hint.no_inline()
+  if looks_ahead { @look_ahead() } else if n != narrow_size { @outlook.start_wide(@patch) }
+
+  // The outlook holds for a pixel if all the pixels within its reach were as expected.
+  var foreseen_from = if looks_ahead { 0 } else { region_side }, x: SpanSize = 0
+  while x < size {
+    if n == narrow_size and @patch.is_flat(x) {
+      end = min(x + @patch.flat_run(x), size)
+      x = @code_flat_run(edit coder, x, end, edit foreseen_from)
+      if x >= end { continue }
+      @outlook.revise_whole<N, n>(@patch, x)
+      @outlook.revise_core<N, n>(@patch, x)
+      @settle(x, @code_later_rank(edit coder, edit escape, x, @patch.n(x)), edit foreseen_from)
+      x += 1
+      continue
+    }
+
+    is_foreseen = x >= foreseen_from
+    if not is_foreseen { @outlook.revise_whole<N, n>(@patch, x) }
+    @settle(x, @code_pixel(edit coder, edit escape, x, is_foreseen), edit foreseen_from)
+    x += 1
+  }
+}
+
+// Works out the outlook, and starts to fetch what the span will look up.
+inline fn Ranker.look_ahead(edit self) {
+  @outlook.work_out<N, n>(@patch)
+  for x in 0..region_side { @whole_history.prefetch(@outlook.whole_keys[x]) }
+  if replace(edit @was_judging, false) {
+    for x in 0..region_side {
+      @core_history.prefetch(@outlook.core_keys[x])
+      @judge.prefetch(@outlook.evidence(x))
+    }
+  }
+}
+
+// Gives a pixel its color. If another was expected, the next few pixels weren't foreseen.
+inline fn Ranker.settle(edit self, x: Place, color: N, edit foreseen_from: Int) {
+  if color != @patch.at(x) {
+    @patch.set(x, color)
+    foreseen_from = max(foreseen_from, x + reach + 1)
+  }
+}
+
+// Codes the pixels from `from` for as long as they continue a flat area, and returns where it ends.
+inline fn Ranker.code_flat_run(
+  edit self,
+  edit coder: any Coder,
+  from: Place,
+  to: SpanSize,
+  edit foreseen_from: Int,
+) -> SpanSize {
+  flat = @patch.n(from)
+  var estimate = @flat_pixels[flat_class(flat)], x: SpanSize = from
+  while x < to and estimate.code(edit coder, @patch.at(x) == flat) {
+    @settle(x, flat, edit foreseen_from)
+    x += 1
+  }
+
+  @flat_pixels[flat_class(flat)] = estimate
+  x
+}
+
+// Codes a pixel whose neighborhood isn't flat, and returns its color.
+inline fn Ranker.code_pixel(
+  edit self,
+  edit coder: any Coder,
+  edit escape: Escape,
+  x: Place,
+  is_foreseen: Bool,
 ) -> N {
-  whole = @whole_history.followers(around.whole_key)
-  var first = ruled_out
-  if first is none and whole.streak >= sure_streak {
-    if @by_streak[whole.streak.bit_width()].code(edit coder, color == whole.latest) {
-      @whole_history.learn(around.whole_key, whole.latest)
+  whole_key = @outlook.whole_keys[x]
+  whole = @whole_history.followers(whole_key)
+  if whole.has_streak(sure_streak) {
+    if whole.has_streak(longest_streak) {
+      if @by_streak[longest_streak.bit_width()].code(edit coder, @patch.at(x) == whole.latest) {
+        return whole.latest
+      }
+    } else if @by_streak[whole.long_streak().bit_width()].code(
+      edit coder,
+      @patch.at(x) == whole.latest,
+    ) {
+      @whole_history.put(whole_key, whole.confirmed())
       return whole.latest
     }
 
-    first = whole.latest
+    @outlook.revise_core<N, n>(@patch, x)
+    return @code_later_rank(edit coder, edit escape, x, whole.latest)
   }
 
-  coded = @code_rank(edit coder, around, whole, first, color)
-    else N.narrowed(escape.code(edit coder, color.widened()))
-  @whole_history.learn(around.whole_key, coded)
-  @core_history.learn(around.core_key, coded)
-  coded
+  @was_judging = true
+  if not is_foreseen { @outlook.revise_core<N, n>(@patch, x) }
+  core_key = @outlook.core_keys[x]
+  core = @core_history.followers(core_key)
+  if whole.record | core.record == 0 { return @code_later_rank(edit coder, edit escape, x, none) }
+
+  first = if whole.record != 0 { whole.latest } else { core.latest }
+  if not is_foreseen or first != @patch.at(x) { @outlook.revise_color<N, n>(@patch, x, first) }
+  stances = (whole.stance_on_latest(), core.stance(first))
+  if not @judge.code(edit coder, @outlook.evidence(x), stances, 0, @patch.at(x) == first) {
+    return @code_later_rank(edit coder, edit escape, x, first)
+  }
+
+  earlier = if whole.record != 0 { whole.earlier } else { first }
+  @whole_history.put(whole_key, Followers { ..whole.confirmed(), latest: first, earlier })
+  @core_history.put(core_key, core.after(first))
+  first
 }
 
-// Returns the pixel's color, or none if it wasn't a candidate.
-inline fn Ranker.code_rank(
+// Codes a pixel whose first candidate was `ruled_out`, or that the histories know nothing about.
+simd fn Ranker.code_later_rank(
   edit self,
   edit coder: any Coder,
-  around: Neighborhood<N, n>,
-  whole: Followers<N>,
+  edit escape: Escape,
+  x: Place,
   ruled_out: N?,
-  color: N,
-) -> N? {
-  core = @core_history.followers(around.core_key)
-  var candidates = Candidates.new()
-  if ruled_out is some(first) { _ = candidates.add(first.widened()) }
-  for turn in 0..recalled_count + n {
-    invariant candidates.size <= turn + 1
-
-    place = turn - recalled_count
-    candidate = if place < 0 {
-      recalled(whole, core, turn) else continue
-    } else {
-      around.colors[@orders[around.pattern][place]]
-    }
-
-    rank = candidates.size
-    if not candidates.add(candidate.widened()) { continue }
-    evidence = judge.evidence(around, whole, core, candidate, rank)
-    if @judge.code(edit coder, evidence, candidate == color) {
-      // A neighbor that was right moves up a place for this pattern.
-      if place > 0 { @orders[around.pattern].swap(place - 1, place) }
-      return candidate
-    }
+) -> N {
+  hint.no_inline()
+  (whole_key, core_key) = (@outlook.whole_keys[x], @outlook.core_keys[x])
+  (whole, core) = (@whole_history.followers(whole_key), @core_history.followers(core_key))
+  var candidates = @candidates_at(x, whole, core), class: RankClass = 0
+  if ruled_out is some(first) {
+    candidates.strike(first)
+    class = 1
   }
 
-  none
+  var color = @patch.at(x)
+  loop {
+    (candidate, turn) = candidates.next() else {
+      color = N.narrowed(escape.code(edit coder, color.widened()))
+      break
+    }
+
+    @outlook.revise_color<N, n>(@patch, x, candidate)
+    stances = (whole.stance(candidate), core.stance(candidate))
+    if @judge.code(edit coder, @outlook.evidence(x), stances, class, candidate == color) {
+      // A neighbor that was right moves up a place for this pattern.
+      @orders[@outlook.patterns[x]].swap(turn - Int(turn > recalled_count), turn)
+      color = candidate
+      break
+    }
+
+    class = min(class + 1, last_rank_class)
+  }
+
+  @whole_history.put(whole_key, whole.after(color))
+  @core_history.put(core_key, core.after(color))
+  color
 }
 
-// What followed this very neighborhood comes first, and then what followed its core.
-inline fn recalled<N: Unsigned>(whole: Followers<N>, core: Followers<N>, turn: Size) -> N? {
-  source = if turn < 2 { whole } else { core }
-  if source.record == 0 { return none }
-  if turn % 2 == 0 { source.latest } else { source.earlier }
+// What followed this very neighborhood comes first, then what followed its core, and then the
+// neighbors.
+inline fn Ranker.candidates_at(
+  self,
+  x: Place,
+  whole: Followers<N>,
+  core: Followers<N>,
+) -> Candidates<N> {
+  unordered = @patch.neighbors_after(n, x, [whole.latest, whole.earlier, core.latest, core.earlier])
+  order = @orders[@outlook.patterns[x]]
+  var proposals: [N; capacity] = [0; capacity]
+  for turn in 0..capacity { proposals[turn] = unordered[order[turn]] }
+
+  recalled = 0b0011 * Int(whole.record != 0) + 0b1100 * Int(core.record != 0)
+  Candidates.new(proposals, u16(recalled + (((1 << n) - 1) << recalled_count)))
 }

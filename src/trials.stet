@@ -4,6 +4,7 @@
 // region's trial costs are what its pixels took in those two. Trying whole pictures, and not one
 // region at a time, gives the wide ranker the chance to learn before it's judged.
 import parallel
+import ./arithmetic { Cost }
 import ./coding { Coding }
 import ./palette { Grid }
 import ./regions
@@ -45,7 +46,7 @@ fn narrow_trial(grid: Grid) -> Coding {
 spec fn wide_trial(grid: Grid) -> Coding { coding.encode(grid, regions.find_checkered(grid)) }
 
 // A tie goes to the narrow neighborhood, which is quicker to decode.
-fn find_winners(checkered: [Bool], narrow_costs: [Int], wide_costs: [Int]) -> List<Bool> {
+fn find_winners(checkered: [Bool], narrow_costs: [Cost], wide_costs: [Cost]) -> List<Bool> {
   require narrow_costs.size == checkered.size, wide_costs.size == checkered.size
 
   List.filled_by(checkered.size, region => {
