@@ -1,8 +1,9 @@
 // Runs the model over a whole picture, in either direction.
 import ./arithmetic { Cost, Decoder, Encoder }
+import ./grid { Cursor, Grid }
 import ./model { Model }
 import ./numbers { Unsigned }
-import ./palette { ColorCount, Grid }
+import ./palette { ColorCount }
 import ./picture { Side }
 import ./regions { region_side }
 
@@ -25,17 +26,17 @@ pub fn encode(grid: Grid, is_wide: [Bool]) -> Coding {
 fn encode_as<N: Unsigned>(grid: Grid, is_wide: [Bool]) -> Coding {
   claim result.is_wide == is_wide
 
-  columns = regions.count_along(grid.width)
-  var model = Model.new<N>(grid.width, grid.colors.size), encoder = Encoder.new()
-  var costs = List.filled(is_wide.size, i32(0))
-  for y in 0..grid.height {
+  columns = regions.count_along(grid.shape.width)
+  var model = Model.new<N>(grid.shape.width, grid.colors.size), encoder = Encoder.new()
+  var costs = List.filled(is_wide.size, i32(0)), cursor = Cursor.at<N>(grid, 0)
+  for y in 0..grid.shape.height {
     first_region = y / region_side * columns
     if y % region_side == 0 {
       model.code_regions(edit encoder, is_wide[first_region..first_region + columns])
       encoder.write_off()
     }
 
-    model.start_row(grid.row(y).map(number => N.narrowed(number)))
+    model.load_row(grid, edit cursor)
     model.code_row(edit encoder, edit costs[first_region..first_region + columns])
   }
 
@@ -53,7 +54,7 @@ pub fn Reader.new<N: Unsigned>(width: Side, color_count: ColorCount, body: [u8])
 
 pub fn Reader.read_row(edit self) {
   if @row_in_region == 0 { @model.code_regions(edit @decoder, none) }
-  @model.start_row(none)
+  @model.start_row()
   var no_costs = List<Cost>()
   @model.code_row(edit @decoder, edit no_costs)
   @row_in_region = (@row_in_region + 1) % region_side

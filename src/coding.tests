@@ -1,5 +1,7 @@
 import random
-import ./drawings { dithered, drawn }
+import ./drawings { dithered, drawn, gray, numbers_of }
+import ./grid { Part }
+import ./piece { Piece }
 import ./plain
 
 type FewColors = Int where 0 <= it < 4
@@ -10,11 +12,12 @@ fn size_of(grid: Grid, is_wide: Bool = false) -> Size {
 
 fn expect_round_trip(grid: Grid, is_wide: [Bool]) {
   body = encode(grid, is_wide).body
-  var reader = Reader.new<u8>(grid.width, grid.colors.size, body)
-  for y in 0..grid.height {
+  numbers = numbers_of(grid)
+  var reader = Reader.new<u8>(grid.shape.width, grid.colors.size, body)
+  for y in 0..grid.shape.height {
     reader.read_row()
-    expect reader.row().map(number => u32(number)) == grid.row(y)
-    expect reader.model.is_wide == is_wide.chunk(y / 16, regions.count_along(grid.width))
+    expect reader.row().map(number => u32(number)) == numbers.chunk(y, grid.shape.width)
+    expect reader.model.is_wide == is_wide.chunk(y / 16, regions.count_along(grid.shape.width))
   }
 
   expect reader.bytes_left() == 0
@@ -105,8 +108,11 @@ test "the plain encoder agrees on long streaks and on a huge palette too" {
   is_wide = [each(false, true); 9]
   expect encode(steady, is_wide).body == plain.encode(steady, is_wide)
 
-  numbers = List.filled_by(400, i => u32(i * i * 7919 % 70_000))
-  huge = Grid { width: 20, height: 20, colors: List.filled_by(70_000, i => u64(i)), numbers }
+  // Few of these colors are used, which keeps the picture small.
+  Piece { colors, pixels, checksum } =
+    Piece.of(List.filled_by(400, i => u32(i * i * 7919 % 70_000).le_bytes().list()).flatten(), 4)
+  part = Part { numbers: colors.map(color => u32(color)), pixels, checksum }
+  huge = Grid { shape: gray(20, 20), colors: List.filled_by(70_000, i => u64(i)), parts: [part] }
   expect encode(huge, is_wide[..4]).body == plain.encode(huge, is_wide[..4])
 }
 

@@ -1,6 +1,25 @@
 // Pictures for the tests of several modules.
-import ./palette { Grid }
-import ./picture { Picture, Shape, Side }
+import ./grid { Cursor, Grid, GridBuilder }
+import ./picture { Shape, Side }
+import ./piece { Piece, block_size, piece_size }
+
+pub fn grid_of(shape: Shape, raster: [u8]) -> Grid {
+  var builder = GridBuilder.new()
+  for bytes in raster.chunks(piece_size * shape.color_size()) {
+    builder.add(Piece.of(bytes, shape.color_size()))
+  }
+
+  builder.finish(shape)
+}
+
+// All of a grid's palette numbers, row by row.
+pub fn numbers_of(grid: Grid) -> List<u32> {
+  count = grid.shape.pixel_count()
+  var numbers = List.filled(count + block_size, u32(0)), cursor = Cursor.at<u32>(grid, 0)
+  cursor.read(grid, count, edit numbers)
+  numbers.truncate(count)
+  numbers
+}
 
 pub fn gray(width: Side, height: Side) -> Shape {
   Shape { form: :pgm, width, height, max_sample: 255 }
@@ -11,8 +30,7 @@ pub fn raster_of(width: Side, height: Side, shade: fn(Int, Int) -> Int) -> List<
 }
 
 pub fn drawn(width: Side, height: Side, shade: fn(Int, Int) -> Int) -> Grid {
-  raster = raster_of(width, height, shade)
-  palette.grid_of(Picture { shape: gray(width, height), raster })
+  grid_of(gray(width, height), raster_of(width, height, shade))
 }
 
 const bayer = [0, 8, 2, 10, 12, 4, 14, 6, 3, 11, 1, 9, 15, 7, 13, 5]

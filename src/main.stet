@@ -1,9 +1,10 @@
-// The fewcolor command. This is the only module that touches files.
+// The fewcolor command. Only this module and src/loading.stet touch files.
 import cli
 import cores
 import io
 import system
 import ./container
+import ./loading
 import ./netpbm
 import ./packer
 
@@ -21,9 +22,14 @@ type Failure = bad_input(Text) | cannot_start(Text) | write_failed(Text)
 
 fn pack(input: cli.FileOrDash, output: cli.FileOrDash) {
   check_distinct(input, output)
-  file = read_input(input)
-  picture = netpbm.parse(file) catch problem { fail bad_input(input, problem.message) }
-  packed = packer.pack(picture)
+  grid = loading.load(input.path()) catch e {
+    fail match e {
+      netpbm.Problem(problem) => bad_input(input, problem.message)
+      io.Error(reason) => Failure.cannot_start("{reason}")
+    }
+  }
+
+  packed = packer.pack(grid)
   io.save_or_print(output.path(), add => add(packed)) catch e { fail Failure.write_failed("{e}") }
 }
 

@@ -3,8 +3,14 @@ import server/scenarios {
   CommandResult, check_all_or_nothing, check_concurrent, read_file, read_file_bytes, run_command,
   write_file,
 }
+import ./drawings
 
 const picture = "P6\n3 2\n255\nredredtanskyredtan"
+
+fn packed_picture() -> List<u8> {
+  (shape, start) = netpbm.parse_header(picture)
+  packer.pack(drawings.grid_of(shape, picture[start..]))
+}
 
 fn with_tool(scene: fn()) {
   files: List<(Str, [u8])> = [("in.ppm", picture), ("other.pgm", "P5 1 1 255 a"), ("old", "old")]
@@ -37,7 +43,7 @@ test "bad input exits with 1, and leaves the output alone" with scenarios {
       == refusal(1, "standard input: not a binary PGM, PPM or PAM picture")
     expect run_command("unpack in.ppm old") == refusal(1, "in.ppm: not a packed picture")
 
-    packed = packer.pack(netpbm.parse(picture))
+    packed = packed_picture()
     write_file("cut", packed[..packed.size - 1])
     expect run_command("unpack cut old")
       == refusal(1, "cut: damaged or cut short: its checksum doesn't match")
@@ -71,7 +77,7 @@ test "files that can't be read or written have their own exit codes" with scenar
 
 test "whatever fails, the output is the old one or the new one" with scenarios {
   with_tool(() => {
-    write_file("packed", packer.pack(netpbm.parse(picture)))
+    write_file("packed", packed_picture())
     check_all_or_nothing(each("pack in.ppm old", "unpack packed old"))
   })
 }

@@ -3,6 +3,7 @@ import hint
 import ./arithmetic { Coder, Cost }
 import ./escape { Escape }
 import ./estimate { Estimate }
+import ./grid { Cursor, Grid }
 import ./guesser { Guesser }
 import ./neighborhood { narrow_size, wide_size }
 import ./numbers { Unsigned }
@@ -48,11 +49,13 @@ pub fn Model.code_regions(edit self, edit coder: any Coder, is_wide: [Bool]?) {
   }
 }
 
-// Moves to the next row. An encoder passes the row's colors, and a decoder has none yet.
-pub fn Model.start_row(edit self, colors: [N]?) {
-  @window.advance()
-  if colors is some(known) { @window.set_row(known) }
+// An encoder starts each row by loading its colors.
+pub inline fn Model.load_row(edit self, grid: Grid, edit cursor: Cursor<N>) {
+  @window.load_row(grid, edit cursor)
 }
+
+// A decoder starts each row with no colors.
+pub inline fn Model.start_row(edit self) { @window.advance() }
 
 // The current row, as far as it has been coded.
 pub fn Model.row(self) -> [N] { @window.row() }

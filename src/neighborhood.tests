@@ -4,7 +4,9 @@ fn patch_of(size: Size, rows: [List<u32>]) -> Patch<u32> {
   var window = Window.new<u32>(rows[0].size)
   for row in rows {
     window.advance()
-    window.set_row(row)
+    var span = [u32(0); region_side]
+    span[..row.size].copy_from(row)
+    window.set_span(0, span)
   }
 
   var patch: Patch<u32> = Patch {}

@@ -1,5 +1,5 @@
 // Reads and writes binary Netpbm pictures: PGM (P5), PPM (P6) and PAM (P7).
-import ./picture { Form, MaxSample, Picture, Shape, Side }
+import ./picture { Form, MaxSample, Shape, Side }
 
 must not panic
 
@@ -16,17 +16,22 @@ pub table Problem | message: Str {
 const digits = ascii_set("0123456789")
 const line_ends = ascii_set("\r\n")
 
-pub fn parse(file: [u8]) -> Picture fails Problem {
-  (shape, raster) = match file.first_items(2) {
-    ['P', '5'] => split_pnm(file[2..], :pgm)
-    ['P', '6'] => split_pnm(file[2..], :ppm)
-    ['P', '7'] => split_pam(file[2..])
+// Returns the picture's shape, and where its raster starts. The bytes may be just the start of the
+// file. If they end too soon, this fails with `bad_header`.
+pub fn parse_header(start: [u8]) -> (Shape, Int) fails Problem {
+  (shape, raster) = match start.first_items(2) {
+    ['P', '5'] => split_pnm(start[2..], :pgm)
+    ['P', '6'] => split_pnm(start[2..], :ppm)
+    ['P', '7'] => split_pam(start[2..])
     else => fail :unknown_format
   }
 
-  if raster.size < shape.raster_size() { fail :missing_pixels }
-  if raster.size > shape.raster_size() { fail :trailing_bytes }
-  Picture { shape, raster }
+  (shape, start.size - raster.size)
+}
+
+pub fn check_raster_size(shape: Shape, size: Int) fails Problem {
+  if size < shape.raster_size() { fail :missing_pixels }
+  if size > shape.raster_size() { fail :trailing_bytes }
 }
 
 // The header that goes before a raster, spelled as Netpbm's own tools spell it.

@@ -1,5 +1,13 @@
 type SmallSide = Int where 1 <= it <= 5
 
+data Picture { shape: Shape, raster: [u8] }
+
+fn parse(file: [u8]) -> Picture {
+  (shape, start) = parse_header(file)
+  check_raster_size(shape, file.size - start)
+  Picture { shape, raster: file[start..] }
+}
+
 fn pam(fields: Str, raster: Str) -> Text { "P7\n{fields}\nENDHDR\n{raster}" }
 
 test "a header that was written reads back, whatever the pixels look like" (
@@ -47,4 +55,11 @@ test "a bad PAM header is refused" {
   expect parse(pam("{fields}\nDEPTH 5", "abcde")) fails :bad_tuple_type
   expect parse(pam("{fields}\nDEPTH 4\nTUPLTYPE RGB", "abcd")) fails :bad_tuple_type
   expect parse(pam("{fields}\nDEPTH 4\nTUPLTYPE CMYK", "abcd")) fails :bad_tuple_type
+}
+
+test "a header that's cut short asks for more, and is never misread" {
+  whole =
+    each("P6 # note\n 20 10 255#last\n", "P7\nWIDTH 20\nHEIGHT 10\nDEPTH 3\nMAXVAL 255\nENDHDR\n")
+  for size in 2..whole.size { expect parse_header(whole[..size]) fails :bad_header }
+  expect parse_header(whole).1 == whole.size
 }

@@ -1,19 +1,19 @@
 // Packs a picture into a file's bytes, and unpacks it.
 import ./coding
 import ./container { Contents, Problem }
+import ./grid { Cursor, Grid }
 import ./numbers { Unsigned }
 import ./palette
-import ./picture { Picture }
 import ./trials
+import ./window { Window }
 
-pub fn pack(picture: Picture) -> List<u8> {
+pub fn pack(grid: Grid) -> List<u8> {
   // The coder isn't proved, so each file is unpacked and compared before anyone can rely on it.
-  claim unpacks_to(result, picture)
+  claim unpacks_to(result, grid)
 
-  grid = palette.grid_of(picture)
   body = trials.best_coding(grid).body
-  file = container.write(Contents { shape: picture.shape, colors: grid.colors, body })
-  if not unpacks_to(file, picture) { panic("a bug: the packed picture doesn't unpack exactly") }
+  file = container.write(Contents { shape: grid.shape, colors: grid.colors, body })
+  if not unpacks_to(file, grid) { panic("a bug: the packed picture doesn't unpack exactly") }
   file
 }
 
@@ -44,14 +44,17 @@ fn unpack_as<N: Unsigned, E>(contents: Contents, on_row: fn([u8]) fails E) fails
   if reader.bytes_left() > 0 { fail Problem.bad_body }
 }
 
-data Mismatch {}
+fn unpacks_to(file: [u8], grid: Grid) -> Bool {
+  Contents { shape, colors, body } = container.read(file) catch _ { return false }
+  if shape != grid.shape or not grid.paints_back<u32>(colors) { return false }
 
-fn unpacks_to(file: [u8], picture: Picture) -> Bool {
-  contents = container.read(file) catch _ { return false }
-  var rest = picture.raster
-  unpack(contents, row => { rest = rest.strip_prefix(row) else fail Mismatch {} }) catch _ {
-    return false
+  var reader = coding.Reader.new<u32>(shape.width, colors.size, body)
+  var expected = Window.new<u32>(shape.width), cursor = Cursor.at<u32>(grid, 0)
+  for _ in 0..shape.height {
+    reader.read_row()
+    expected.load_row(grid, edit cursor)
+    if reader.row() != expected.row() { return false }
   }
 
-  contents.shape == picture.shape and rest.is_empty()
+  reader.bytes_left() == 0
 }

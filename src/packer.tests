@@ -1,6 +1,6 @@
 import codec
 import random
-import ./drawings { dithered, gray, raster_of }
+import ./drawings { dithered, gray, grid_of, raster_of }
 import ./picture { Form, MaxSample, Shape }
 
 type SmallSide = Int where 1 <= it <= 20
@@ -12,7 +12,7 @@ fn unpacked(contents: Contents) -> List<u8> {
 }
 
 fn expect_round_trip(shape: Shape, raster: [u8]) {
-  file = pack(Picture { shape, raster })
+  file = pack(grid_of(shape, raster))
   contents = container.read(file)
   expect contents.shape == shape and unpacked(contents) == raster
 }
@@ -38,14 +38,14 @@ test "the colors under full transparency come back" {
 }
 
 test "the check in pack notices a wrong pixel or shape" {
-  file = pack(Picture { shape: gray(2, 2), raster: [1, 2, 3, 4] })
-  expect not unpacks_to(file, Picture { shape: gray(2, 2), raster: [1, 2, 3, 5] })
-  expect not unpacks_to(file, Picture { shape: gray(4, 1), raster: [1, 2, 3, 4] })
-  expect not unpacks_to(file[1..], Picture { shape: gray(2, 2), raster: [1, 2, 3, 4] })
+  file = pack(grid_of(gray(2, 2), [1, 2, 3, 4]))
+  expect not unpacks_to(file, grid_of(gray(2, 2), [1, 2, 3, 5]))
+  expect not unpacks_to(file, grid_of(gray(4, 1), [1, 2, 3, 4]))
+  expect not unpacks_to(file[1..], grid_of(gray(2, 2), [1, 2, 3, 4]))
 }
 
 test "a body that's too short or too long is refused" {
-  file = pack(Picture { shape: gray(3, 3), raster: [1, 2, 3, 3, 1, 2, 1, 1, 3] })
+  file = pack(grid_of(gray(3, 3), [1, 2, 3, 3, 1, 2, 1, 1, 3]))
   contents = container.read(file)
   longer = concat([contents.body, [0]])
   expect unpacked(Contents { ..contents, body: longer }) fails Problem.bad_body
@@ -80,11 +80,11 @@ test "a file of version 1, with both narrow and wide regions, still unpacks" {
     if x < 48 { dithered(x, y, 1 + (x + y) / 6) } else { (x / 5 + y / 9) % 4 }
   })
 
-  picture = Picture { shape: gray(64, 48), raster }
+  picture = grid_of(gray(64, 48), raster)
   expect unpacked(container.read(file)) == raster
   expect pack(picture) == file
 
-  is_wide = trials.best_coding(palette.grid_of(picture)).is_wide
+  is_wide = trials.best_coding(picture).is_wide
   expect is_wide.has(true) and is_wide.has(false)
 }
 

@@ -1,4 +1,4 @@
-// A picture as the rest of the program sees it: its shape, and the raw bytes of its pixels.
+// The shape of a picture. Its raster is the raw bytes of its pixels, row by row from the top left.
 
 // The packed format's limit on a width or a height. It bounds the memory that a row can ask for.
 pub const max_side = 1 << 24
@@ -31,6 +31,3 @@ pub fn Shape.color_size(self) -> ColorSize {
 pub fn Shape.pixel_count(self) -> Size { @width * @height }
 
 pub fn Shape.raster_size(self) -> Size { @pixel_count() * @color_size() }
-
-// The raster has the pixels row by row, from the top left.
-pub data Picture { shape: Shape, raster: [u8] } where raster.size == shape.raster_size()

@@ -2,7 +2,10 @@
 //
 // It looks at the whole grid, builds each pixel's candidate list in full, and keeps everything that
 // it learns in Maps. So it also serves as the description of the format.
-import ./palette { Grid }
+import ./drawings
+import ./grid as compact
+
+data Grid { width: Int, height: Int, color_count: Int, numbers: List<u32> }
 
 data Slot { tag: Int, latest: Int, earlier: Int, outcomes: List<Bool>, streak: Int }
 
@@ -20,7 +23,44 @@ type Plain {
   colors_seen: Int = 1,
 }
 
-pub fn encode(grid: Grid, is_wide: [Bool]) -> List<u8> {
+fn spelled_out(given: compact.Grid) -> Grid {
+  Grid {
+    width: given.shape.width,
+    height: given.shape.height,
+    color_count: given.colors.size,
+    numbers: drawings.numbers_of(given),
+  }
+}
+
+pub fn find_checkered(given: compact.Grid) -> List<Bool> {
+  grid = spelled_out(given)
+  var checkered = List<Bool>()
+  for top in 0..grid.height by 16 {
+    for left in 0..grid.width by 16 {
+      var pixels = 0, checkers = 0
+      for y in top..min(top + 16, grid.height) {
+        for x in left..min(left + 16, grid.width) {
+          pixels += 1
+          checkers += Int(x >= 4 and y >= 4 and is_checker(grid, x, y))
+        }
+      }
+
+      checkered.push(32 * checkers >= pixels)
+    }
+  }
+
+  checkered
+}
+
+fn is_checker(grid: Grid, x: Int, y: Int) -> Bool {
+  color = pixel(grid, x, y)
+  color != pixel(grid, x - 1, y)
+    and color != pixel(grid, x, y - 1)
+    and (color == pixel(grid, x - 4, y) or color == pixel(grid, x, y - 4))
+}
+
+pub fn encode(given: compact.Grid, is_wide: [Bool]) -> List<u8> {
+  grid = spelled_out(given)
   var plain = Plain {}
   columns = (grid.width + 15) / 16
   for y in 0..grid.height {
@@ -130,7 +170,7 @@ fn Plain.put_pixel(edit self, grid: Grid, x: Int, y: Int, is_wide: Bool) {
     @put_mixed(("{kind} {class}", whole?.outcomes.size else 0), contexts, candidate == color)
   }
 
-  if rank is none { @put_escape(color, grid.colors.size) }
+  if rank is none { @put_escape(color, grid.color_count) }
   if not proposals.has(color) and order.find_where(i => near[i] == color) is some(place) {
     order.swap(max(place - 1, 0), place)
     @orders[(kind, pattern)] = order

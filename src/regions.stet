@@ -1,8 +1,12 @@
 // Divides a picture into square regions, and finds the ones with checkered shading.
 //
 // Regions are numbered row by row. Those at the right and bottom edges may be cut short.
-import ./palette { Grid }
+import masks
+import ./grid { Cursor, Grid }
+import ./neighborhood { reach }
+import ./numbers { Unsigned }
 import ./picture { Side }
+import ./window { Window }
 
 pub const region_side = 16
 
@@ -15,39 +19,72 @@ const checker_rarity = 32
 
 pub fn count_along(side: Side) -> Size { side.ceil_div(region_side) }
 
-pub fn count_in(grid: Grid) -> Size { count_along(grid.width) * count_along(grid.height) }
+pub fn count_in(grid: Grid) -> Size {
+  count_along(grid.shape.width) * count_along(grid.shape.height)
+}
+
+// A band is a row of regions. Returns how many bands have about this many pixels, or else one.
+pub fn bands_for(pixels: Size, width: Side) -> Size { max(pixels / (region_side * width), 1) }
+
+// Each core looks at about this many pixels at a time.
+const stretch_size = 1 << 19
 
 // Says for each region whether it's checkered.
-pub fn find_checkered(grid: Grid) -> List<Bool> {
-  columns = count_along(grid.width)
-  var checkers = List.filled(count_in(grid), 0)
-  for y in period..grid.height {
-    (row, above, far_above) = (grid.row(y), grid.row(y - 1), grid.row(y - period))
-    for column in 0..columns {
-      from = column * region_side
-      to = min(from + region_side, grid.width)
-      checkers[y / region_side * columns + column] += count_checkers(
-        row, above, far_above, from, to,
-      )
+pub fn find_checkered<N: Unsigned>(
+  grid: Grid,
+  pixels_at_a_time: Size = stretch_size,
+) -> List<Bool> {
+  columns = count_along(grid.shape.width)
+  var checkered = List.filled(count_in(grid), false)
+  if grid.shape.width <= period or grid.shape.height <= period { return checkered }
+
+  checkered.parallel_chunks(
+    bands_for(pixels_at_a_time, grid.shape.width) * columns,
+    (first, edit some_bands) => {
+      find_in_bands<N>(grid, first / columns * region_side, edit some_bands)
+    },
+  )
+
+  checkered
+}
+
+simd fn find_in_bands<N: Unsigned>(grid: Grid, first_row: Size, edit checkered: [Bool]) {
+  columns = count_along(grid.shape.width)
+  lead_in = min(first_row, period)
+  var rows = Window.new<N>(grid.shape.width)
+  var cursor = Cursor.at<N>(grid, (first_row - lead_in) * grid.shape.width)
+  for _ in 0..lead_in { rows.load_row(grid, edit cursor) }
+
+  for band in 0..checkered.size / columns {
+    top = first_row + band * region_side
+    height = min(region_side, grid.shape.height - top)
+    var checkers = List.filled(columns, 0)
+    for y in top..top + height {
+      rows.load_row(grid, edit cursor)
+      if y < period { continue }
+      for column, edit count in checkers { count += count_checkers(rows, column) }
+    }
+
+    for column, count in checkers {
+      checkered[band * columns + column] = count * checker_rarity >= rows.span_size(column) * height
     }
   }
-
-  List.filled_by(checkers.size, region => {
-    width = min(region_side, grid.width - region % columns * region_side)
-    height = min(region_side, grid.height - region / columns * region_side)
-    checkers[region] * checker_rarity >= width * height
-  })
 }
 
 // A checker differs from the pixels to its left and above it, and repeats the pixel that's a period
 // away in one of those directions.
-inline fn count_checkers(row: [u32], above: [u32], far_above: [u32], from: Size, to: Size) -> Int {
-  var count = 0
-  for x in max(from, period)..to {
-    stands_out = (row[x] != row[x - 1]) & (row[x] != above[x])
-    repeats = (row[x] == row[x - period]) | (row[x] == far_above[x])
-    count += Int(stands_out & repeats)
-  }
+inline fn count_checkers<N: Unsigned>(rows: Window<N>, column: Size) -> Int {
+  (row, above) = (rows.around(column, 0), rows.around(column, 1))
+  stand_out = masks.bitmask_x16(x => {
+    (row[reach + x] != row[reach + x - 1]) & (row[reach + x] != above[reach + x])
+  })
 
-  count
+  if stand_out == 0 { return 0 }
+  far_above = rows.around(column, period)
+  repeat = masks.bitmask_x16(x => {
+    (row[reach + x] == row[reach + x - period]) | (row[reach + x] == far_above[reach + x])
+  })
+
+  in_picture = Int(stand_out & repeat) & ((1 << rows.span_size(column)) - 1)
+  (if column == 0 { in_picture >> period } else { in_picture }).count_ones()
 }

@@ -6,14 +6,14 @@
 import parallel
 import ./arithmetic { Cost }
 import ./coding { Coding }
-import ./palette { Grid }
+import ./grid { Grid }
 import ./regions
 
 pub fn best_coding(grid: Grid) -> Coding {
   // A region is wide only if it's checkered, and its trial cost is lower that way.
   claim every region, is_wide in result.is_wide {
     if is_wide {
-      regions.find_checkered(grid)[region]
+      regions.find_checkered<u32>(grid)[region]
         and wide_trial(grid).costs[region] < narrow_trial(grid).costs[region]
     }
   }
@@ -24,7 +24,7 @@ pub fn best_coding(grid: Grid) -> Coding {
   // The wide neighborhood never makes a file larger.
   claim result.body.size <= narrow_trial(grid).body.size
 
-  checkered = regions.find_checkered(grid)
+  checkered = regions.find_checkered<u32>(grid)
   if not checkered.has(true) { return narrow_trial(grid) }
 
   (narrow, wide) =
@@ -43,7 +43,7 @@ fn narrow_trial(grid: Grid) -> Coding {
   coding.encode(grid, List.filled(regions.count_in(grid), false))
 }
 
-spec fn wide_trial(grid: Grid) -> Coding { coding.encode(grid, regions.find_checkered(grid)) }
+spec fn wide_trial(grid: Grid) -> Coding { coding.encode(grid, regions.find_checkered<u32>(grid)) }
 
 // A tie goes to the narrow neighborhood, which is quicker to decode.
 fn find_winners(checkered: [Bool], narrow_costs: [Cost], wide_costs: [Cost]) -> List<Bool> {

@@ -1,5 +1,6 @@
 // The row being coded and the rows just above it. It's all of a picture that a decoder holds.
 import masks
+import ./grid { Cursor, Grid }
 import ./neighborhood { Patch, Phase, Span, SpanSize, patch_width, reach, wide_size }
 import ./numbers { Unsigned }
 import ./picture { Side }
@@ -13,7 +14,10 @@ pub type Window<N: Unsigned> {
 }
 
 pub fn Window.new<N: Unsigned>(width: Side) -> Window<N> {
-  Window { width, row_phase: 0, rows: [List.filled(width + patch_width, N.narrowed(0)); reach + 1] }
+  // Unlike a copy, a new list of zeros takes no memory until it's used.
+  var rows = [List<N>(); reach + 1]
+  for edit row in rows { row = List.filled(width + patch_width, N.narrowed(0)) }
+  Window { width, row_phase: 0, rows }
 }
 
 // Moves down a row. The new row has stale colors until they're set.
@@ -25,14 +29,18 @@ pub fn Window.advance(edit self) {
 
 pub fn Window.row(self) -> [N] { @rows[0][reach..reach + @width] }
 
-pub fn Window.set_row(edit self, colors: [N]) { @rows[0][reach..reach + @width].copy_from(colors) }
+// Moves down to the next row that the cursor reads.
+pub inline fn Window.load_row(edit self, grid: Grid, edit cursor: Cursor<N>) {
+  @advance()
+  cursor.read(grid, @width, edit @rows[0][reach..])
+}
 
 pub inline fn Window.span_size(self, column: Size) -> SpanSize {
   min(region_side, @width - column * region_side)
 }
 
 // A span of the row that's `up` rows back, with what's on each side of it.
-inline fn Window.around(self, column: Size, up: Size) -> [N] {
+pub inline fn Window.around(self, column: Size, up: Size) -> [N] {
   @rows[up][column * region_side..column * region_side + patch_width]
 }
 

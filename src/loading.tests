@@ -1,0 +1,29 @@
+import system { FakeDisk }
+import ./drawings { gray, grid_of, raster_of }
+
+with Fs, Disk, FileInfo, FileControl = FakeDisk.new()
+
+fn loaded(bytes: [u8], is_large: Bool) -> Grid {
+  Fs.files["picture"] = copy bytes
+  load("picture", if is_large { 0 } else { bytes.size + 1 })
+}
+
+test "a picture of several pieces is read the same way in order and on all cores" {
+  raster = raster_of(300, 220, (x, y) => (x / 7 + y) % 251)
+  expect loaded(concat(["P5 300 220 255 ", raster]), each(false, true))
+    == grid_of(gray(300, 220), raster)
+}
+
+test "a header can be any length" {
+  comment = "x".repeat(each(250, 4090, 100_000))
+  expect loaded("P5 #{comment}\n2 1 255 ab", each(false, true)) == grid_of(gray(2, 1), "ab")
+}
+
+test "a bad picture is refused, however it's read" {
+  is_large = each(false, true)
+  expect loaded("", is_large) fails Problem.unknown_format
+  expect loaded("P5 x {"a".repeat(9000)}", is_large) fails Problem.bad_header
+  expect loaded("P5 2 1 255 a", is_large) fails Problem.missing_pixels
+  expect loaded("P6 16777216 16777216 65535 a", is_large) fails Problem.missing_pixels
+  expect loaded("P5 1 1 255 ab", is_large) fails Problem.trailing_bytes
+}

@@ -1,0 +1,157 @@
+// A stretch of a picture's pixels, with a palette of its own, so that each core can number one.
+//
+// A piece is cut into blocks of 16 pixels, and only keeps the first of each kind. That saves both
+// the memory for the repeats, and the time to look up their colors.
+import crc
+import ./palette { Color, color_at }
+import ./picture { ColorSize }
+
+pub const block_size = 16
+const max_blocks = 4096
+
+// How many pixels a piece has, unless it's the last of its picture.
+pub const piece_size = block_size * max_blocks
+
+const max_repeats = 16
+
+// Which block comes next, and how many times in a row.
+pub type Run { packed: u16 }
+
+pub inline fn Run.block(self) -> Size { @packed / max_repeats }
+
+pub inline fn Run.repeats(self) -> Size { @packed % max_repeats + 1 }
+
+// A pixel's number in the piece's palette is split into two bytes. The high ones are left out for
+// blocks that came while the palette had at most 256 colors.
+pub data Pixels {
+  runs: List<Run> = [],
+  low_bytes: List<[u8; block_size]> = [],
+  high_bytes: List<[u8; block_size]> = [],
+}
+
+// Returns a block's pixels, as the items that their numbers stand for.
+pub inline fn Pixels.block<T: Addable>(self, block: Size, meanings: [T]) -> [T; block_size] {
+  var items: [T; block_size] = [0; block_size]
+  low = @low_bytes[block]
+  if @high_bytes.get(block - (@low_bytes.size - @high_bytes.size)) is some(high) {
+    for i in 0..block_size { items[i] = meanings[256 * Int(high[i]) + low[i]] }
+  } else {
+    for i in 0..block_size { items[i] = meanings[low[i]] }
+  }
+
+  items
+}
+
+// The colors are in the order that they first appear. The checksum is that of the raw pixels.
+pub data Piece { colors: List<Color>, pixels: Pixels, checksum: u32 }
+
+pub simd fn Piece.of(raster: [u8], color_size: ColorSize) -> Piece {
+  require raster.size % color_size == 0, raster.size <= piece_size * color_size
+
+  var builder = Builder {}
+
+  // The usual sizes get loops of their own, with the size as a constant.
+  match color_size {
+    1 => builder.add_blocks(raster, 1)
+    3 => builder.add_blocks(raster, 3)
+    4 => builder.add_blocks(raster, 4)
+    else => builder.add_blocks(raster, color_size)
+  }
+
+  rest = raster.last_items(raster.size % (block_size * color_size))
+  if not rest.is_empty() {
+    builder.add_to_runs(builder.new_block(rest.repeat(block_size), 0, color_size))
+  }
+
+  // A copy has no spare room.
+  Piece {
+    colors: builder.numbers.keys(),
+    pixels: copy builder.pixels,
+    checksum: crc.crc32(0, raster),
+  }
+}
+
+const block_slot_bits = 13
+const color_slot_bits = 10
+
+// A slot in either table holds one more than a number, or 0 if it's empty. A newcomer evicts
+// whatever is there, which only costs a second copy of a block, or a look in the Map.
+type Builder {
+  pixels: Pixels = Pixels {},
+  numbers: Map<Color, u16> = Map(),
+  first_places: List<u16> = [],  // Where each kind of block first came, counting in blocks.
+  recent_blocks: [u16; 1 << block_slot_bits] = [0; 1 << block_slot_bits],
+  recent_colors: [(Color, u32); 1 << color_slot_bits] = [(0, 0); 1 << color_slot_bits],
+}
+
+inline fn Builder.add_blocks(edit self, raster: [u8], color_size: ColorSize) {
+  size = block_size * color_size
+  var block: Size = 0
+  for place in 0..raster.size / size {
+    bytes = raster.chunk(place, size)
+    if place == 0 or not are_same(bytes, raster.chunk(place - 1, size)) {
+      slot = hash(bytes) >> (64 - block_slot_bits)
+      known = Int(@recent_blocks[slot]) - 1
+      if known >= 0 and are_same(bytes, raster.chunk(@first_places[known], size)) {
+        block = known
+      } else {
+        block = @new_block(raster, place, color_size)
+        @recent_blocks[slot] = u16(block + 1)
+      }
+    }
+
+    @add_to_runs(block)
+  }
+}
+
+inline fn Builder.add_to_runs(edit self, block: Size) {
+  if edit @pixels.runs.last() is some(run)
+      and run.block() == block
+      and run.repeats() < max_repeats {
+    run.packed += 1
+  } else {
+    @pixels.runs.push(Run { packed: u16(block * max_repeats) })
+  }
+}
+
+inline fn Builder.new_block(edit self, raster: [u8], place: Size, color_size: ColorSize) -> Size {
+  var low = [u8(0); block_size], high = [u8(0); block_size]
+  for i in 0..block_size {
+    number = @number_of(color_at(raster, place * block_size + i, color_size))
+    (low[i], high[i]) = (u8(number % 256), u8(number / 256))
+  }
+
+  @pixels.low_bytes.push(low)
+  if @numbers.size > 256 { @pixels.high_bytes.push(high) }
+  @first_places.push(u16(place))
+  @first_places.size - 1
+}
+
+inline fn Builder.number_of(edit self, color: Color) -> u32 {
+  edit recent = @recent_colors[(color *% multiplier) >> (64 - color_slot_bits)]
+  if recent.0 != color or recent.1 == 0 {
+    recent = (color, u32(@numbers.get_or_insert(color, u16(@numbers.size))) + 1)
+  }
+
+  recent.1 - 1
+}
+
+const multiplier: u64 = 0x9e37_79b9_7f4a_7c15
+
+inline fn hash(block: [u8]) -> u64 {
+  var sum = u64(0)
+  for at in 0..block.size by 8 {
+    sum = sum.rotate_left(23) +% block.load_le64(at) *% multiplier
+  }
+
+  sum *% multiplier
+}
+
+// This has no early exit, so that it can be vectorized.
+inline fn are_same(first: [u8], second: [u8]) -> Bool {
+  require first.size == second.size
+
+  var differences = u8(0)
+  for at in 0..first.size { differences |= first[at] ^ second[at] }
+  differences == 0
+}
