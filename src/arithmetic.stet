@@ -89,6 +89,12 @@ pub inline fn Encoder.cost(self) -> Int {
 // Charges the bits so far to no account.
 pub fn Encoder.write_off(edit self) { @charged = @cost() }
 
+// Hands over the bytes that are settled. They no longer count in the cost.
+pub fn Encoder.take_settled(edit self) -> List<u8> {
+  @charged -= 8 * cost_of_bit * @output.size
+  replace(edit @output, [])
+}
+
 // One more byte is enough to point inside the interval, since a decoder supplies zeros after it.
 pub fn Encoder.finish(take self) -> List<u8> {
   var output = take @output
@@ -97,7 +103,7 @@ pub fn Encoder.finish(take self) -> List<u8> {
 }
 
 // A decoder holds four bytes at a time, so it ends this far past its input's last byte.
-const lookahead = 3
+pub const lookahead = 3
 
 pub type Decoder { interval: Interval, value: u32, input: [u8], position: Int }
   where interval.low < interval.high, 0 <= position <= input.size + lookahead + 1
@@ -134,3 +140,15 @@ pub Decoder is Coder {
 
 // This is 0 once all the encoder's bits have been read, and negative if the input was too short.
 pub fn Decoder.bytes_left(self) -> Int { @input.size + lookahead - @position }
+
+// A decoder without its input, which is then free to grow.
+pub type Paused { interval: Interval, value: u32, position: Int }
+  where interval.low < interval.high, position >= 0
+
+pub fn Decoder.paused(self) -> Paused {
+  Paused { interval: @interval, value: @value, position: @position }
+}
+
+pub fn Paused.resume(self, input: [u8]) -> Decoder {
+  Decoder { interval: @interval, value: @value, input, position: @position }
+}

@@ -1,5 +1,5 @@
-// Runs the model over a whole picture, in either direction.
-import ./arithmetic { Cost, Decoder, Encoder }
+// Runs the model over a picture, in either direction. Both can stop partway and go on later.
+import ./arithmetic { Cost, Decoder, Encoder, Paused }
 import ./grid { Cursor, Grid }
 import ./model { Model }
 import ./numbers { Unsigned }
@@ -7,61 +7,76 @@ import ./palette { ColorCount }
 import ./picture { Side }
 import ./regions { region_side }
 
-// A picture's coded pixels, and for each region its neighborhood and what its pixels cost.
-pub data Coding { is_wide: List<Bool>, costs: List<Cost>, body: List<u8> }
-  where costs.size == is_wide.size
+// The bytes that some bands have settled, and what each of their regions' pixels cost.
+pub data Written { bytes: List<u8>, costs: List<Cost> }
 
-// Encodes the grid, with the wide neighborhood in the regions that `is_wide` marks.
-pub fn encode(grid: Grid, is_wide: [Bool]) -> Coding {
-  require is_wide.size == regions.count_in(grid)
-  claim result.is_wide == is_wide
+pub type Writer<N: Unsigned> {
+  model: Model<N>,
+  encoder: Encoder,
+  cursor: Cursor<N>,
+  next_row: Size,
+}
 
-  match grid.colors.size {
-    0..=256 => encode_as<u8>(grid, is_wide)
-    257..=65536 => encode_as<u16>(grid, is_wide)
-    else => encode_as<u32>(grid, is_wide)
+pub fn Writer.new<N: Unsigned>(grid: Grid) -> Writer<N> {
+  Writer {
+    model: Model.new(grid.shape.width, grid.colors.size),
+    encoder: Encoder.new(),
+    cursor: Cursor.at(grid, 0),
+    next_row: 0,
   }
 }
 
-fn encode_as<N: Unsigned>(grid: Grid, is_wide: [Bool]) -> Coding {
-  claim result.is_wide == is_wide
-
+// Encodes as many bands as `is_wide` covers, with the wide neighborhood in the regions that it
+// marks.
+pub fn Writer.write(edit self, grid: Grid, is_wide: [Bool]) -> Written {
   columns = regions.count_along(grid.shape.width)
-  var model = Model.new<N>(grid.shape.width, grid.colors.size), encoder = Encoder.new()
-  var costs = List.filled(is_wide.size, i32(0)), cursor = Cursor.at<N>(grid, 0)
-  for y in 0..grid.shape.height {
-    first_region = y / region_side * columns
-    if y % region_side == 0 {
-      model.code_regions(edit encoder, is_wide[first_region..first_region + columns])
-      encoder.write_off()
+  var costs = List.filled(is_wide.size, Cost(0))
+  for band in 0..is_wide.size / columns {
+    @model.code_regions(edit @encoder, is_wide.chunk(band, columns))
+    @encoder.write_off()
+    for _ in 0..min(region_side, grid.shape.height - @next_row) {
+      @model.load_row(grid, edit @cursor)
+      @model.code_row(edit @encoder, edit costs.chunk(band, columns))
+      @next_row += 1
     }
-
-    model.load_row(grid, edit cursor)
-    model.code_row(edit encoder, edit costs[first_region..first_region + columns])
   }
 
-  Coding { is_wide: copy is_wide, costs, body: encoder.finish() }
+  bytes = if @next_row == grid.shape.height {
+    replace(edit @encoder, Encoder.new()).finish()
+  } else {
+    @encoder.take_settled()
+  }
+
+  Written { bytes, costs }
 }
 
-type RowInRegion = Int where 0 <= it < region_side
+pub type Reader<N: Unsigned> { model: Model<N>, decoder: Paused?, pub readonly rows_read: Size }
 
-// Decodes a body one row at a time.
-pub type Reader<N: Unsigned> { model: Model<N>, decoder: Decoder, row_in_region: RowInRegion }
-
-pub fn Reader.new<N: Unsigned>(width: Side, color_count: ColorCount, body: [u8]) -> Reader<N> {
-  Reader { model: Model.new(width, color_count), decoder: Decoder.new(body), row_in_region: 0 }
+pub fn Reader.new<N: Unsigned>(width: Side, color_count: ColorCount) -> Reader<N> {
+  Reader { model: Model.new(width, color_count), decoder: none, rows_read: 0 }
 }
 
-pub fn Reader.read_row(edit self) {
-  if @row_in_region == 0 { @model.code_regions(edit @decoder, none) }
-  @model.start_row()
+pub data RanOut {}
+
+// Decodes more rows, and hands over each one's palette numbers. Returns how many of the body's
+// bytes are left, which is 0 after a sound body's last row. The body may grow between calls.
+pub fn Reader.read<N: Unsigned, E>(
+  edit self,
+  body: [u8],
+  rows: Size,
+  on_row: fn([N]) fails E,
+) -> Int fails E | RanOut {
+  var decoder = if @decoder is some(paused) { paused.resume(body) } else { Decoder.new(body) }
   var no_costs = List<Cost>()
-  @model.code_row(edit @decoder, edit no_costs)
-  @row_in_region = (@row_in_region + 1) % region_side
+  for _ in 0..rows {
+    if @rows_read % region_side == 0 { @model.code_regions(edit decoder, none) }
+    @model.start_row()
+    @model.code_row(edit decoder, edit no_costs)
+    @rows_read += 1
+    if decoder.bytes_left() < 0 { fail RanOut {} }
+    on_row(@model.row())
+  }
+
+  @decoder = decoder.paused()
+  decoder.bytes_left()
 }
-
-// The palette numbers of the row that was just read.
-pub fn Reader.row(self) -> [N] { @model.row() }
-
-// This is 0 after a sound body's last row, and negative once a body has run out.
-pub fn Reader.bytes_left(self) -> Int { @decoder.bytes_left() }

@@ -6,21 +6,45 @@ import ./plain
 
 type FewColors = Int where 0 <= it < 4
 
+data Coding { costs: List<Cost>, body: List<u8> }
+
+fn encode(grid: Grid, is_wide: [Bool]) -> Coding {
+  Written { bytes, costs } = match numbers.width_for(grid.colors.size) {
+    :bits8 => written<u8>(grid, is_wide)
+    :bits16 => written<u16>(grid, is_wide)
+    :bits32 => written<u32>(grid, is_wide)
+  }
+
+  Coding { costs, body: bytes }
+}
+
+fn written<N: Unsigned>(grid: Grid, is_wide: [Bool]) -> Written {
+  var writer = Writer.new<N>(grid)
+  writer.write(grid, is_wide)
+}
+
+fn expect_plain_coding(grid: Grid, is_wide: [Bool]) {
+  Coding { costs, body } = encode(grid, is_wide)
+  expect plain.encode(grid, is_wide) == plain.Coding { costs: costs.map(cost => Int(cost)), body }
+}
+
 fn size_of(grid: Grid, is_wide: Bool = false) -> Size {
   encode(grid, List.filled(regions.count_in(grid), is_wide)).body.size
 }
 
 fn expect_round_trip(grid: Grid, is_wide: [Bool]) {
   body = encode(grid, is_wide).body
-  numbers = numbers_of(grid)
-  var reader = Reader.new<u8>(grid.shape.width, grid.colors.size, body)
+  expected = numbers_of(grid)
+  var reader = Reader.new<u8>(grid.shape.width, grid.colors.size), bytes_left = 0
   for y in 0..grid.shape.height {
-    reader.read_row()
-    expect reader.row().map(number => u32(number)) == numbers.chunk(y, grid.shape.width)
+    bytes_left = reader.read(body, 1, row => {
+      expect row.map(number => u32(number)) == expected.chunk(y, grid.shape.width)
+    })
+
     expect reader.model.is_wide == is_wide.chunk(y / 16, regions.count_along(grid.shape.width))
   }
 
-  expect reader.bytes_left() == 0
+  expect bytes_left == 0
 }
 
 test "rows come back as they were, whichever regions are wide" (
@@ -98,7 +122,7 @@ test "the body is the plain encoder's, byte for byte, and it decodes" (
 ) {
   set_time_limit(120s)
   grid = textured(textures, width, seed)
-  expect encode(grid, is_wide).body == plain.encode(grid, is_wide)
+  expect_plain_coding(grid, is_wide)
   expect_round_trip(grid, is_wide)
 }
 
@@ -106,14 +130,14 @@ test "the plain encoder agrees on long streaks and on a huge palette too" {
   set_time_limit(120s)
   steady = drawn(48, 48, (x, y) => if y == 45 and x % 9 == 0 { 2 } else { dithered(x, y, 5) })
   is_wide = [each(false, true); 9]
-  expect encode(steady, is_wide).body == plain.encode(steady, is_wide)
+  expect_plain_coding(steady, is_wide)
 
   // Few of these colors are used, which keeps the picture small.
   Piece { colors, pixels, checksum } =
     Piece.of(List.filled_by(400, i => u32(i * i * 7919 % 70_000).le_bytes().list()).flatten(), 4)
   part = Part { numbers: colors.map(color => u32(color)), pixels, checksum }
   huge = Grid { shape: gray(20, 20), colors: List.filled_by(70_000, i => u64(i)), parts: [part] }
-  expect encode(huge, is_wide[..4]).body == plain.encode(huge, is_wide[..4])
+  expect_plain_coding(huge, is_wide[..4])
 }
 
 test "the plain encoder agrees on the longest streaks, and a decoder recovers from a wrong guess" {
@@ -122,6 +146,6 @@ test "the plain encoder agrees on the longest streaks, and a decoder recovers fr
   // Once the stripes are well learned, a stray pixel comes at every place in a span.
   grid = drawn(40, 52, (x, y) => if y >= 20 and x == y * 7 % 32 { 3 } else { (x + y) % 3 })
   is_wide = [each(false, true); 12]
-  expect encode(grid, is_wide).body == plain.encode(grid, is_wide)
+  expect_plain_coding(grid, is_wide)
   expect_round_trip(grid, is_wide)
 }

@@ -1,6 +1,14 @@
 // A palette number is kept in the narrowest of u8, u16 and u32 that the palette allows, since the
 // coder's speed depends on how much of what it has learned fits in the cache.
 
+pub type Width = bits8 | bits16 | bits32
+
+pub table width_for(color_count: Size) -> Width {
+  0..=256     => :bits8
+  257..=65536 => :bits16
+  else        => :bits32
+}
+
 pub trait Unsigned: Addable {
   widened(self) -> u32
   narrowed(number: u32) -> Self

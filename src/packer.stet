@@ -1,19 +1,31 @@
 // Packs a picture into a file's bytes, and unpacks it.
-import ./coding
+import ./coding { Reader }
 import ./container { Contents, Problem }
-import ./grid { Cursor, Grid }
+import ./grid { Grid }
 import ./numbers { Unsigned }
 import ./palette
-import ./trials
-import ./window { Window }
+import ./proofreader { Proofreader }
+import ./workshop
 
-pub fn pack(grid: Grid) -> List<u8> {
+// Enough work that handing it to a core costs next to nothing.
+const step_size = 1 << 16
+
+// The size of a step only affects the speed.
+pub fn pack(grid: Grid, pixels_in_step: Size = step_size) -> List<u8> {
+  match numbers.width_for(grid.colors.size) {
+    :bits8 => pack_as<u8>(grid, pixels_in_step)
+    :bits16 => pack_as<u16>(grid, pixels_in_step)
+    :bits32 => pack_as<u32>(grid, pixels_in_step)
+  }
+}
+
+fn pack_as<N: Unsigned>(grid: Grid, pixels_in_step: Size) -> List<u8> {
   // The coder isn't proved, so each file is unpacked and compared before anyone can rely on it.
-  claim unpacks_to(result, grid)
+  claim Proofreader.approves(file: result) returned true
 
-  body = trials.best_coding(grid).body
+  var (body, reader) = workshop.encode<N>(grid, pixels_in_step)
   file = container.write(Contents { shape: grid.shape, colors: grid.colors, body })
-  if not unpacks_to(file, grid) { panic("a bug: the packed picture doesn't unpack exactly") }
+  if not reader.approves(file, grid) { panic("a bug: the packed picture doesn't unpack exactly") }
   file
 }
 
@@ -21,40 +33,28 @@ pub fn pack(grid: Grid) -> List<u8> {
 pub fn unpack<E>(contents: Contents, on_row: fn([u8]) fails E) fails E | Problem {
   claim never panics
 
-  match contents.colors.size {
-    0..=256 => unpack_as<u8, E>(contents, on_row)
-    257..=65536 => unpack_as<u16, E>(contents, on_row)
-    else => unpack_as<u32, E>(contents, on_row)
+  match numbers.width_for(contents.colors.size) {
+    :bits8 => unpack_as<u8, E>(contents, on_row)
+    :bits16 => unpack_as<u16, E>(contents, on_row)
+    :bits32 => unpack_as<u32, E>(contents, on_row)
   }
 }
 
 fn unpack_as<N: Unsigned, E>(contents: Contents, on_row: fn([u8]) fails E) fails E | Problem {
-  Contents { shape, colors, .. } = contents
-  var reader = coding.Reader.new<N>(shape.width, colors.size, contents.body), raster = List<u8>()
+  Contents { shape, colors, body } = contents
+  var reader = Reader.new<N>(shape.width, colors.size), raster = List<u8>()
+  var bytes_left = 0
   for _ in 0..shape.height {
-    reader.read_row()
-    if reader.bytes_left() < 0 { fail Problem.bad_body }
-    palette.paint(reader.row(), colors, shape.color_size(), edit raster) catch _ {
+    bytes_left = reader.read(
+      body,
+      1,
+      row => palette.paint(row, colors, shape.color_size(), edit raster),
+    ) catch _ {
       fail Problem.bad_body
     }
 
     on_row(raster)
   }
 
-  if reader.bytes_left() > 0 { fail Problem.bad_body }
-}
-
-fn unpacks_to(file: [u8], grid: Grid) -> Bool {
-  Contents { shape, colors, body } = container.read(file) catch _ { return false }
-  if shape != grid.shape or not grid.paints_back<u32>(colors) { return false }
-
-  var reader = coding.Reader.new<u32>(shape.width, colors.size, body)
-  var expected = Window.new<u32>(shape.width), cursor = Cursor.at<u32>(grid, 0)
-  for _ in 0..shape.height {
-    reader.read_row()
-    expected.load_row(grid, edit cursor)
-    if reader.row() != expected.row() { return false }
-  }
-
-  reader.bytes_left() == 0
+  if bytes_left > 0 { fail Problem.bad_body }
 }

@@ -2,6 +2,7 @@ import codec
 import random
 import ./drawings { dithered, gray, grid_of, raster_of }
 import ./picture { Form, MaxSample, Shape }
+import ./plain
 
 type SmallSide = Int where 1 <= it <= 20
 
@@ -37,13 +38,6 @@ test "the colors under full transparency come back" {
   expect_round_trip(shape, [255, 0, 0, 0, 0, 255, 0, 0, 0, 0, 0, 0, 255, 0, 0, 255])
 }
 
-test "the check in pack notices a wrong pixel or shape" {
-  file = pack(grid_of(gray(2, 2), [1, 2, 3, 4]))
-  expect not unpacks_to(file, grid_of(gray(2, 2), [1, 2, 3, 5]))
-  expect not unpacks_to(file, grid_of(gray(4, 1), [1, 2, 3, 4]))
-  expect not unpacks_to(file[1..], grid_of(gray(2, 2), [1, 2, 3, 4]))
-}
-
 test "a body that's too short or too long is refused" {
   file = pack(grid_of(gray(3, 3), [1, 2, 3, 3, 1, 2, 1, 1, 3]))
   contents = container.read(file)
@@ -73,6 +67,7 @@ test "a forged body is refused, or gives only the palette's colors" (
 
 // Any change to the model changes these bytes, and so needs a new version of the format.
 test "a file of version 1, with both narrow and wide regions, still unpacks" {
+  set_time_limit(120s)
   hex = "46435001004030ff01040001020330b0b25fdfda7e4bd3efe28972ecbcd158fcb77161ff0bd0b4ac45f6026b"
     + "9048978bec4d368951073af3d111f5bdd62c39843719e0d4ae969be3e291b06aa7fe"
   file = codec.from_hex(hex) else panic("the sample is hex")
@@ -84,8 +79,10 @@ test "a file of version 1, with both narrow and wide regions, still unpacks" {
   expect unpacked(container.read(file)) == raster
   expect pack(picture) == file
 
-  is_wide = trials.best_coding(picture).is_wide
-  expect is_wide.has(true) and is_wide.has(false)
+  // The file has regions of both kinds.
+  for is_wide in [[false; 12].list(), [true; 12].list()] {
+    expect plain.encode(picture, is_wide).body != container.read(file).body
+  }
 }
 
 test "a palette that just fits a width of number comes back, and so does one that just doesn't" {

@@ -59,9 +59,21 @@ fn is_checker(grid: Grid, x: Int, y: Int) -> Bool {
     and (color == pixel(grid, x - 4, y) or color == pixel(grid, x, y - 4))
 }
 
-pub fn encode(given: compact.Grid, is_wide: [Bool]) -> List<u8> {
+// The body that a file should have.
+pub fn best_body(grid: compact.Grid) -> List<u8> {
+  checkered = find_checkered(grid)
+  (all_narrow, trial) = (encode(grid, checkered.map(_ => false)), encode(grid, checkered))
+  winners =
+    List.filled_by(checkered.size, i => checkered[i] and trial.costs[i] < all_narrow.costs[i])
+  mixed = encode(grid, winners)
+  if mixed.body.size < all_narrow.body.size { mixed.body } else { all_narrow.body }
+}
+
+pub data Coding { costs: List<Int>, body: List<u8> }
+
+pub fn encode(given: compact.Grid, is_wide: [Bool]) -> Coding {
   grid = spelled_out(given)
-  var plain = Plain {}
+  var plain = Plain {}, costs = List.filled(is_wide.size, 0)
   columns = (grid.width + 15) / 16
   for y in 0..grid.height {
     first = y / 16 * columns
@@ -73,11 +85,20 @@ pub fn encode(given: compact.Grid, is_wide: [Bool]) -> List<u8> {
 
     for column in 0..columns {
       xs = List.filled_by(min(16, grid.width - 16 * column), i => 16 * column + i)
+      before = plain.cost()
       plain.put_span(grid, xs, y, is_wide[first + column])
+      costs[first + column] += plain.cost() - before
     }
   }
 
-  plain.output + [u8(plain.high >> 24)]
+  Coding { costs, body: plain.output + [u8(plain.high >> 24)] }
+}
+
+// In 256ths of a bit, going by the top 9 bits of the interval's length.
+fn Plain.cost(self) -> Int {
+  width = (@high - @low).bit_width()
+  fraction = F64(((@high - @low) << 9) >> width) / 256.0
+  256 * (8 * @output.size - width) - Int(256.0 * fraction.log2())
 }
 
 fn pixel(grid: Grid, x: Int, y: Int) -> Int {

@@ -2,52 +2,119 @@
 //
 // The picture is encoded with every region narrow, and again with every checkered region wide. A
 // region's trial costs are what its pixels took in those two. Trying whole pictures, and not one
-// region at a time, gives the wide ranker the chance to learn before it's judged.
-import parallel
+// region at a time, gives the wide ranker the chance to learn before it's judged. A third, mixed
+// coding has just the winners wide.
+//
+// A region's costs don't depend on the bands below it. So the codings go a step of a few bands at a
+// time, and all three can run at once, with the mixed one a little behind.
 import ./arithmetic { Cost }
-import ./coding { Coding }
-import ./grid { Grid }
-import ./regions
+import ./coding { Written }
 
-pub fn best_coding(grid: Grid) -> Coding {
-  // A region is wide only if it's checkered, and its trial cost is lower that way.
-  claim every region, is_wide in result.is_wide {
-    if is_wide {
-      regions.find_checkered<u32>(grid)[region]
-        and wide_trial(grid).costs[region] < narrow_trial(grid).costs[region]
+pub type Coding = narrow | wide | mixed
+
+// A coding's bytes so far, and how many there were after each of its steps.
+pub data Body { bytes: List<u8> = [], sizes: List<Size> = [] }
+
+// `costs` has those of the steps that the mixed coding hasn't taken yet.
+data Progress { body: Body = Body {}, costs: Deque<List<Cost>> = Deque() }
+
+pub type Trials {
+  checkered: List<Bool>,
+  has_checkers: Bool,
+  regions_in_step: Size,
+  narrow: Progress = Progress {},
+  wide: Progress = Progress {},
+  mixed: Body = Body {},
+} where regions_in_step > 0
+
+pub fn Trials.new(take checkered: List<Bool>, regions_in_step: Size) -> Trials {
+  has_checkers = checkered.has(true)
+  Trials { checkered, has_checkers, regions_in_step }
+}
+
+fn Trials.step_count(self) -> Size { @checkered.size.ceil_div(@regions_in_step) }
+
+// The wide trial's bytes are never wanted, and aren't kept.
+pub fn Trials.body(self, coding: Coding) -> read Body {
+  match coding {
+    :narrow => @narrow.body
+    :wide => @wide.body
+    :mixed => @mixed
+  }
+}
+
+// Which regions are wide in a coding's next step, or none if it can't take one now.
+pub fn Trials.next_step(self, coding: Coding) -> List<Bool>? {
+  step = @body(coding).sizes.size
+  if step == @step_count() { return none }
+  checkered = @checkered.chunk_up_to(step, @regions_in_step)
+  match coding {
+    :narrow => List.filled(checkered.size, false)
+    :wide => if @has_checkers { checkered.list() } else { none }
+    :mixed => find_winners(checkered, try @narrow.costs.first(), try @wide.costs.first())
+  }
+}
+
+pub fn Trials.add_step(edit self, coding: Coding, take written: Written) {
+  Written { bytes, costs } = take written
+  match coding {
+    :narrow => {
+      @narrow.body.add(bytes)
+      @narrow.costs.push_back(costs)
+    }
+    :wide => {
+      @wide.body.add([])
+      @wide.costs.push_back(costs)
+    }
+    :mixed => {
+      @mixed.add(bytes)
+      _ = @narrow.costs.pop_front()
+      _ = @wide.costs.pop_front()
     }
   }
-
-  // The body really was coded with those regions wide.
-  claim result == coding.encode(grid, result.is_wide)
-
-  // The wide neighborhood never makes a file larger.
-  claim result.body.size <= narrow_trial(grid).body.size
-
-  checkered = regions.find_checkered<u32>(grid)
-  if not checkered.has(true) { return narrow_trial(grid) }
-
-  (narrow, wide) =
-    parallel.both_complete(() => narrow_trial(grid), () => coding.encode(grid, checkered))
-
-  winners = find_winners(checkered, narrow.costs, wide.costs)
-  if not winners.has(true) { return narrow }
-  mixed = if winners == checkered { wide } else { coding.encode(grid, winners) }
-
-  // Marking regions costs a little, and each ranker now learns from fewer pixels than in its trial.
-  // That can outweigh a small win.
-  if mixed.body.size < narrow.body.size { mixed } else { narrow }
 }
 
-fn narrow_trial(grid: Grid) -> Coding {
-  coding.encode(grid, List.filled(regions.count_in(grid), false))
+fn Body.add(edit self, bytes: [u8]) {
+  @bytes.extend(bytes)
+  @sizes.push(@bytes.size)
 }
 
-spec fn wide_trial(grid: Grid) -> Coding { coding.encode(grid, regions.find_checkered<u32>(grid)) }
+// The coding to keep, once all have ended.
+//
+// Marking regions costs a little, and each ranker now learns from fewer pixels than in its trial.
+// That can outweigh a small win.
+pub fn Trials.best(self) -> Coding {
+  // The wide neighborhood never makes a file larger, and its trial is never the one that's kept.
+  claim result is not :wide and @body(result).bytes.size <= @narrow.body.bytes.size
+
+  if @has_checkers and @mixed.bytes.size < @narrow.body.bytes.size { :mixed } else { :narrow }
+}
+
+// The coding that looks set to be the best, if the rest goes like the later half of the steps so
+// far.
+pub fn Trials.favorite(self) -> Coding {
+  done = @mixed.sizes.size
+  if done == 0 { return :narrow }
+  left = @step_count() - done
+  gain_in_step = (@lead_after(done) - @lead_after(done / 2)) / (done - done / 2)
+  if @lead_after(done) + left * gain_in_step > 0 { :mixed } else { :narrow }
+}
+
+// How many bytes the mixed coding had saved.
+fn Trials.lead_after(self, steps: Size) -> Int {
+  if steps == 0 { 0 } else { @narrow.body.sizes[steps - 1] - @mixed.sizes[steps - 1] }
+}
 
 // A tie goes to the narrow neighborhood, which is quicker to decode.
 fn find_winners(checkered: [Bool], narrow_costs: [Cost], wide_costs: [Cost]) -> List<Bool> {
   require narrow_costs.size == checkered.size, wide_costs.size == checkered.size
+
+  // A region is wide only if it's checkered, and its trial cost is lower that way.
+  claim every region, is_wide in result {
+    if is_wide {
+      checkered[region] and wide_costs[region] < narrow_costs[region]
+    }
+  }
 
   List.filled_by(checkered.size, region => {
     checkered[region] and wide_costs[region] < narrow_costs[region]

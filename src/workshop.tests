@@ -1,0 +1,58 @@
+import random
+import ./container { Contents }
+import ./drawings { dithered, drawn }
+import ./plain
+
+fn expect_approval(take reader: Proofreader<u8>, body: [u8], grid: Grid) {
+  var rest = reader
+  expect rest.approves(
+    container.write(Contents { shape: grid.shape, colors: grid.colors, body }),
+    grid,
+  )
+}
+
+// The narrow coding leads in the checkerboard, and may be overtaken in the dither below it.
+fn board_then_dither(dither_from: Int, seed: u64) -> Grid {
+  var rng = random.new(seed)
+  drawn(20, 90, (x, y) => {
+    if rng.below(150) == 0 { return rng.below(4) }
+    if y < dither_from { (x + y) % 2 } else { dithered(x, y, 1 + (x + y) / 6) }
+  })
+}
+
+test "the body is the plain version's, whatever the size of a step" (dither_from: u8, seed: u64) {
+  set_time_limit(120s)
+  grid = board_then_dither(dither_from % 100, seed)
+  expected = plain.best_body(grid)
+  for pixels_in_step in [1, 700, 100_000] {
+    (body, reader) = encode<u8>(grid, pixels_in_step)
+    expect body == expected
+    expect_approval(reader, body, grid)
+  }
+}
+
+test "jobs can overlap and end in any order, and the proofreader follows the lead" {
+  set_time_limit(120s)
+  grid = board_then_dither(32, 1)
+  expected = plain.best_body(grid)
+  var restarts = 0
+  for seed in 0..12 {
+    var workshop: Workshop<u8> = Workshop {
+      trials: Trials.new(regions.find_checkered<u8>(grid), 2),
+    }
+
+    var rng = random.new(u64(seed)), under_way = List<Job<u8>>()
+    loop {
+      (was_checked, had_started) = (workshop.checked, workshop.steps_checked > 0)
+      while workshop.next_job() is some(job) { under_way.push(job) }
+      restarts += Int(had_started and workshop.checked != was_checked)
+      if under_way.is_empty() { break }
+      workshop.finish(run(under_way.swap_remove(rng.below(under_way.size)), grid, region_side))
+    }
+
+    expect workshop.checked == :mixed and workshop.trials.body(:mixed).bytes == expected
+    expect_approval(workshop.proofreader.take() else panic("it has started"), expected, grid)
+  }
+
+  expect restarts > 0
+}
