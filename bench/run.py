@@ -3,9 +3,8 @@
     python3 bench/run.py OLD NEW
 """
 import filecmp
-import multiprocessing
-import os
 import pathlib
+import subprocess
 import sys
 import time
 
@@ -28,19 +27,16 @@ def measure(*command):
     for _ in range(ROUNDS):
         command[-1].unlink(missing_ok=True)
         start = time.monotonic()
-        _, status, usage = os.wait4(os.posix_spawn(command[0], command, os.environ), 0)
-        assert status == 0, command
-        runs.append((1000 * (time.monotonic() - start), usage.ru_maxrss / 1024))
+        # A direct child's peak memory would never be reported as less than this script's.
+        done = subprocess.run(["time", "-f", "%M", *command], check=True, capture_output=True)
+        runs.append((1000 * (time.monotonic() - start), int(done.stderr) / 1024))
     return "%6.0f ms %4.0f MB" % min(runs)
 
 
 if __name__ == "__main__":
     FOLDER.mkdir(parents=True, exist_ok=True)
-    # Other processes draw, since a child's peak memory is never reported as less than its parent's.
-    with multiprocessing.Pool() as pool:
-        paths = pool.map(draw, pictures.LOAD + pictures.UNUSUAL)
     packed, back = FOLDER / "packed", FOLDER / "back"
-    for path in paths:
+    for path in map(draw, pictures.LOAD + pictures.UNUSUAL):
         files = set()
         for program in sys.argv[1:]:
             print(f"{path.name:9} {program:12} pack {measure(program, 'pack', path, packed)}"

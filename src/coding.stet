@@ -56,16 +56,15 @@ pub fn Reader.new<N: Unsigned>(width: Side, color_count: ColorCount) -> Reader<N
   Reader { model: Model.new(width, color_count), decoder: none, rows_read: 0 }
 }
 
-pub data RanOut {}
-
 // Decodes more rows, and hands over each one's palette numbers. Returns how many of the body's
-// bytes are left, which is 0 after a sound body's last row. The body may grow between calls.
+// bytes are left, which is 0 after a sound body's last row. If the body runs out, this stops, and
+// returns a negative number. The body may grow between calls.
 pub fn Reader.read<N: Unsigned, E>(
   edit self,
   body: [u8],
   rows: Size,
   on_row: fn([N]) fails E,
-) -> Int fails E | RanOut {
+) -> Int fails E {
   var decoder = if @decoder is some(paused) { paused.resume(body) } else { Decoder.new(body) }
   var no_costs = List<Cost>()
   for _ in 0..rows {
@@ -73,7 +72,7 @@ pub fn Reader.read<N: Unsigned, E>(
     @model.start_row()
     @model.code_row(edit decoder, edit no_costs)
     @rows_read += 1
-    if decoder.bytes_left() < 0 { fail RanOut {} }
+    if decoder.bytes_left() < 0 { break }
     on_row(@model.row())
   }
 

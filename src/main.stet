@@ -1,12 +1,15 @@
 // The fewcolor command. Only this module and src/loading.stet touch files.
 import cli
 import cores
+import file_changes
+import file_details
 import io
 import system
 import ./container
 import ./loading
 import ./netpbm
 import ./packer
+import ./unpacker
 
 // Packs diagrams and pixel art without loss. Write - for standard input or output.
 data Options { command: Command }
@@ -37,15 +40,34 @@ fn unpack(input: cli.FileOrDash, output: cli.FileOrDash) {
   check_distinct(input, output)
   file = read_input(input)
   contents = container.read(file) catch problem { fail bad_input(input, problem.message) }
-  io.save_or_print(output.path(), add => {
-    add(netpbm.header(contents.shape))
-    packer.unpack(contents, add)
-  }) catch e {
+  write_picture(contents, output.path()) catch e {
     fail match e {
       container.Problem(problem) => bad_input(input, problem.message)
       io.Error(reason) => Failure.write_failed("{reason}")
     }
   }
+}
+
+fn write_picture(contents: container.Contents, path: Path?) {
+  header = netpbm.header(contents.shape)
+  if path is some(name) and is_ordinary(name) {
+    // Writing to such a file never waits, so another core can decode meanwhile.
+    file_changes.save_by_writer(name, (edit out) => {
+      out.add(header)
+      unpacker.unpack_on_two_cores(contents, row => out.add(row))
+    })
+  } else {
+    io.save_or_print(path, add => {
+      add(header)
+      unpacker.unpack(contents, add)
+    })
+  }
+}
+
+// Whether the name is free or is a regular file's, and isn't a link, a pipe or a device.
+fn is_ordinary(path: Path) -> Bool {
+  found = file_details.metadata(path, follow: false) catch _ { return false }
+  found is none or found?.kind == :file
 }
 
 fn check_distinct(input: cli.FileOrDash, output: cli.FileOrDash) {

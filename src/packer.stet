@@ -1,9 +1,7 @@
-// Packs a picture into a file's bytes, and unpacks it.
-import ./coding { Reader }
-import ./container { Contents, Problem }
+// Packs a picture into a file's bytes.
+import ./container { Contents }
 import ./grid { Grid }
 import ./numbers { Unsigned }
-import ./palette
 import ./proofreader { Proofreader }
 import ./workshop
 
@@ -27,34 +25,4 @@ fn pack_as<N: Unsigned>(grid: Grid, pixels_in_step: Size) -> List<u8> {
   file = container.write(Contents { shape: grid.shape, colors: grid.colors, body })
   if not reader.approves(file, grid) { panic("a bug: the packed picture doesn't unpack exactly") }
   file
-}
-
-// Decodes in one pass, and hands over each row's bytes as soon as they're known.
-pub fn unpack<E>(contents: Contents, on_row: fn([u8]) fails E) fails E | Problem {
-  claim never panics
-
-  match numbers.width_for(contents.colors.size) {
-    :bits8 => unpack_as<u8, E>(contents, on_row)
-    :bits16 => unpack_as<u16, E>(contents, on_row)
-    :bits32 => unpack_as<u32, E>(contents, on_row)
-  }
-}
-
-fn unpack_as<N: Unsigned, E>(contents: Contents, on_row: fn([u8]) fails E) fails E | Problem {
-  Contents { shape, colors, body } = contents
-  var reader = Reader.new<N>(shape.width, colors.size), raster = List<u8>()
-  var bytes_left = 0
-  for _ in 0..shape.height {
-    bytes_left = reader.read(
-      body,
-      1,
-      row => palette.paint(row, colors, shape.color_size(), edit raster),
-    ) catch _ {
-      fail Problem.bad_body
-    }
-
-    on_row(raster)
-  }
-
-  if bytes_left > 0 { fail Problem.bad_body }
 }

@@ -3,6 +3,7 @@ import random
 import ./drawings { dithered, gray, grid_of, raster_of }
 import ./picture { Form, MaxSample, Shape }
 import ./plain
+import ./unpacker { unpack }
 
 type SmallSide = Int where 1 <= it <= 20
 
@@ -42,9 +43,12 @@ test "a body that's too short or too long is refused" {
   file = pack(grid_of(gray(3, 3), [1, 2, 3, 3, 1, 2, 1, 1, 3]))
   contents = container.read(file)
   longer = concat([contents.body, [0]])
-  expect unpacked(Contents { ..contents, body: longer }) fails Problem.bad_body
-  expect unpacked(Contents { ..contents, body: [] }) fails Problem.bad_body
-  expect unpacked(Contents { ..contents, shape: gray(300, 1 << 24) }) fails Problem.bad_body
+  expect unpacked(Contents { ..contents, body: longer }) fails container.Problem.bad_body
+  expect unpacked(Contents { ..contents, body: [] }) fails container.Problem.bad_body
+  expect unpacked(Contents {
+    ..contents,
+    shape: gray(300, 1 << 24),
+  }) fails container.Problem.bad_body
 }
 
 // A checksum doesn't stop a forger, so the decoder has to stand up to any body.
@@ -58,7 +62,7 @@ test "a forged body is refused, or gives only the palette's colors" (
     expect row.size == width and row.all(color => 1 <= color <= 5)
     rows += 1
   }) catch e {
-    expect e == Problem.bad_body
+    expect e == container.Problem.bad_body
     return
   }
 

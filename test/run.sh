@@ -19,3 +19,17 @@ code=0
 test "$code" = 2
 grep -q 'would overwrite the input' err
 cmp in.pam out.pam
+
+# An output that isn't an ordinary file is written in place, and a link stays a link.
+"$PROGRAM" unpack packed.fcp /dev/null
+"$PROGRAM" unpack packed.fcp /dev/stdout | cmp in.pam -
+
+mkfifo pipe
+timeout 20 cmp in.pam pipe &
+"$PROGRAM" unpack packed.fcp pipe
+wait $!
+
+ln -s target.pam alias.pam
+"$PROGRAM" unpack packed.fcp alias.pam
+test -L alias.pam
+cmp in.pam target.pam
