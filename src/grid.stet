@@ -116,11 +116,11 @@ fn Grid.checksum<N: Unsigned>(self, first: Size, count: Size, colors: [Color]) -
   for done in 0..count by batch_size {
     size = min(batch_size, count - done)
     cursor.read(self, size, edit batch)
-    palette.paint(batch[..size], colors, @shape.color_size(), edit raster) catch _ {
+    painted = palette.paint(batch[..size], colors, @shape.color_size(), edit raster) catch _ {
       panic("a bug: a grid's number has no color")
     }
 
-    checksum = crc.crc32(checksum, raster)
+    checksum = crc.crc32(checksum, raster[..painted])
   }
 
   checksum

@@ -37,8 +37,8 @@ test "painting a grid gives back the raster" (
   grid = expect_plain_numbering(shape, raster)
 
   var painted = List.filled(each(0, 100), u8(1))
-  palette.paint(numbers_of(grid), grid.colors, shape.color_size(), edit painted)
-  expect painted == raster
+  size = palette.paint(numbers_of(grid), grid.colors, shape.color_size(), edit painted)
+  expect painted[..size] == raster
 }
 
 test "pieces with long runs, many colors and their own orders share one palette" {

@@ -21,16 +21,16 @@ pub inline fn color_at(bytes: [u8], position: Size, color_size: ColorSize) -> Co
 // A number that the palette has no color for, which only a damaged file can give.
 pub data UnknownColor {}
 
-// Replaces the contents of `raster` with the bytes of the numbers' colors.
+// Puts the bytes of the numbers' colors at the start of `raster`, and returns how many there are.
 pub simd fn paint(
   numbers: [any Unsigned],
   colors: [Color],
   color_size: ColorSize,
   edit raster: List<u8>,
-) {
+) -> Int {
   // With spare bytes at the end, a color of any size can be written by one 64-bit store.
   size = numbers.size * color_size
-  raster.grow_to(size + 8, 0)
+  if raster.size < size + 8 { raster.grow_to(size + 8, 0) }
   if color_size == 4 {
     edit bytes = raster[..4 * numbers.size]
     for i, number in numbers { bytes.store_le32(4 * i, u32.wrap(color_of(number, colors))) }
@@ -38,7 +38,7 @@ pub simd fn paint(
     for i, number in numbers { raster.store_le64(i * color_size, color_of(number, colors)) }
   }
 
-  raster.truncate(size)
+  size
 }
 
 inline fn color_of(number: any Unsigned, colors: [Color]) -> Color {

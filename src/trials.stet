@@ -43,11 +43,12 @@ pub fn Trials.body(self, coding: Coding) -> read Body {
   }
 }
 
+pub fn Trials.has_ended(self, coding: Coding) -> Bool { @body(coding).sizes.size == @step_count() }
+
 // Which regions are wide in a coding's next step, or none if it can't take one now.
 pub fn Trials.next_step(self, coding: Coding) -> List<Bool>? {
-  step = @body(coding).sizes.size
-  if step == @step_count() { return none }
-  checkered = @checkered.chunk_up_to(step, @regions_in_step)
+  if @has_ended(coding) { return none }
+  checkered = @checkered.chunk_up_to(@body(coding).sizes.size, @regions_in_step)
   match coding {
     :narrow => List.filled(checkered.size, false)
     :wide => if @has_checkers { checkered.list() } else { none }

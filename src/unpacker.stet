@@ -30,8 +30,8 @@ pub fn unpack_on_two_cores<E>(
   }
 }
 
-// On one core, a batch should stay in the nearest cache.
-const small_batch_size = 1 << 12
+// On one core, a batch should stay in the cache.
+const small_batch_size = 1 << 15
 
 fn in_turn<N: Unsigned, E>(contents: Contents, on_row: fn([u8]) fails E) fails E | Problem {
   var reader = Reader.new<N>(contents.shape.width, contents.colors.size), batch: Batch<N> = Batch {}
@@ -63,7 +63,6 @@ fn rows_for(pixels: Size, contents: Contents) -> Size { max(pixels / contents.sh
 type Batch<N: Unsigned> {
   numbers: List<N> = [],
   is_damaged: Bool = false,  // Whether the body was found to be damaged just after these rows.
-  raster: List<u8> = [],     // Room to paint a row in.
 }
 
 fn Batch.decode(edit self, edit reader: Reader<N>, contents: Contents, pixels: Size) {
@@ -75,14 +74,15 @@ fn Batch.decode(edit self, edit reader: Reader<N>, contents: Contents, pixels: S
   @is_damaged = bytes_left < 0 or (rows == rows_left and bytes_left > 0)
 }
 
-fn Batch.hand_over<N: Unsigned, E>(edit self, contents: Contents, on_row: fn([u8]) fails E)
+fn Batch.hand_over<N: Unsigned, E>(self, contents: Contents, on_row: fn([u8]) fails E)
     fails E | Problem {
+  var raster = List<u8>()
   for row in @numbers.chunks(contents.shape.width) {
-    palette.paint(row, contents.colors, contents.shape.color_size(), edit @raster) catch _ {
+    size = palette.paint(row, contents.colors, contents.shape.color_size(), edit raster) catch _ {
       fail Problem.bad_body
     }
 
-    on_row(@raster)
+    on_row(raster[..size])
   }
 
   if @is_damaged { fail Problem.bad_body }

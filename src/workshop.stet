@@ -97,7 +97,7 @@ fn Workshop.finish(edit self, take outcome: Outcome<N>) {
   match take outcome {
     :wrote(coding, writer, written) => {
       @trials.add_step(coding, written)
-      @writers[Int(coding)] = writer
+      if not @trials.has_ended(coding) { @writers[Int(coding)] = writer }
       @is_writing[Int(coding)] = false
     }
     :checked(reader) => (@proofreader, @is_checking) = (reader, false)
