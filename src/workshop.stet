@@ -41,6 +41,7 @@ type Workshop<N: Unsigned> {
   trials: Trials,
   writers: [Writer<N>?; 3] = [none, none, none],
   is_writing: [Bool; 3] = [false; 3],
+  just_written: Coding? = none,
   proofreader: Proofreader<N>? = none,
   is_checking: Bool = false,
   // What the proofreader has been given.
@@ -50,15 +51,16 @@ type Workshop<N: Unsigned> {
 }
 
 fn Workshop.next_job(edit self) -> Job<N>? {
-  if @next_check() is some(job) { return job }
-  for coding in reverse Coding.all {
-    if not @is_writing[Int(coding)] and @trials.next_step(coding) is some(is_wide) {
-      @is_writing[Int(coding)] = true
-      return :write(coding, @writers[Int(coding)].take(), is_wide)
-    }
-  }
+  // The core that has just ended a step asks first, and has that coding's tables in its cache.
+  if @just_written.take() is some(coding) and @next_write(coding) is some(job) { return job }
+  @next_check() else @next_write(:mixed) else @next_write(:wide) else @next_write(:narrow)
+}
 
-  none
+fn Workshop.next_write(edit self, coding: Coding) -> Job<N>? {
+  if @is_writing[Int(coding)] { return none }
+  is_wide = try @trials.next_step(coding)
+  @is_writing[Int(coding)] = true
+  :write(coding, @writers[Int(coding)].take(), is_wide)
 }
 
 fn Workshop.next_check(edit self) -> Job<N>? {
@@ -98,7 +100,7 @@ fn Workshop.finish(edit self, take outcome: Outcome<N>) {
     :wrote(coding, writer, written) => {
       @trials.add_step(coding, written)
       if not @trials.has_ended(coding) { @writers[Int(coding)] = writer }
-      @is_writing[Int(coding)] = false
+      (@is_writing[Int(coding)], @just_written) = (false, coding)
     }
     :checked(reader) => (@proofreader, @is_checking) = (reader, false)
   }
