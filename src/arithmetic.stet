@@ -2,7 +2,6 @@
 //
 // Each bit narrows the interval to the part that stands for it. Whenever both ends have the same
 // top byte, that byte is settled, and is shifted out.
-import hint
 
 // The chance that a bit is true, in 65,536ths. Even 0 leaves a true bit some room.
 pub type Chance = u16
@@ -121,15 +120,12 @@ pub Decoder is Coder {
     split = @interval.split(chance)
     bit = @value <= split
     @interval.narrow(split, bit)
-    if @interval.is_top_byte_settled() {
-      hint.cold_path()
-      while @interval.is_top_byte_settled() {
-        _ = @interval.shift()
-        @value = (@value <<% 8) | u32(@input.get(@position) else 0)
+    while @interval.is_top_byte_settled() {
+      _ = @interval.shift()
+      @value = (@value <<% 8) | u32(@input.get(@position) else 0)
 
-        // One byte too many already shows that the input has run out.
-        if @position <= @input.size + lookahead { @position += 1 }
-      }
+      // One byte too many already shows that the input has run out.
+      if @position <= @input.size + lookahead { @position += 1 }
     }
 
     bit

@@ -2,7 +2,6 @@
 //
 // This is logistic mixing: a weighted sum of the chances' log odds. It's all in integers, so every
 // machine gets the same chance.
-import hint
 import ./arithmetic { Chance }
 import ./estimate { Estimate }
 
@@ -60,7 +59,6 @@ inline fn Mixer.term(self, inputs: [Odds; input_count], i: Size) -> Int {
 pub inline fn Mixer.blend(self, inputs: [Odds; input_count]) -> Chance {
   odds = ((@term(inputs, 0) + @term(inputs, 1)) + (@term(inputs, 2) + @term(inputs, 3))) >> 8
   if -max_odds <= odds <= max_odds { return chance_by_odds[odds + max_odds] }
-  hint.cold_path()
   chance_by_odds[if odds < 0 { 0 } else { 2 * max_odds }]
 }
 

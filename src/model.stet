@@ -1,5 +1,4 @@
 // Codes a picture's palette numbers row by row, learning as it goes.
-import hint
 import ./arithmetic { Coder, Cost }
 import ./escape { Escape }
 import ./estimate { Estimate }
@@ -93,7 +92,6 @@ simd fn Model.code_flat_spans<N: Unsigned, C: Coder>(
   first: Size,
   edit costs: [Cost],
 ) -> (Size, Bool) {
-  hint.no_inline()
   flat = @window.before(first)
   edit estimate = @flat_spans[flat_class(flat)]
   for column in first..@is_wide.size {

@@ -2,7 +2,6 @@
 //
 // A rank is coded in unary: each candidate in turn gets a bit that says whether it's the one.
 // Nearly every pixel has its first candidate, so that one is found without building the list.
-import hint
 import ./arithmetic { Coder }
 import ./candidates { Candidates, Turn, capacity }
 import ./escape { Escape }
@@ -64,7 +63,6 @@ pub simd fn Ranker.code_span(
   size: SpanSize,
   looks_ahead: Bool,
 ) {
-  hint.no_inline()
   if looks_ahead { @look_ahead() } else if n != narrow_size { @outlook.start_wide(@patch) }
 
   // The outlook holds for a pixel if all the pixels within its reach were as expected.
@@ -181,7 +179,6 @@ simd fn Ranker.code_later_rank(
   x: Place,
   ruled_out: N?,
 ) -> N {
-  hint.no_inline()
   (whole_key, core_key) = (@outlook.whole_keys[x], @outlook.core_keys[x])
   (whole, core) = (@whole_history.followers(whole_key), @core_history.followers(core_key))
   var candidates = @candidates_at(x, whole, core), class: RankClass = 0
