@@ -31,7 +31,7 @@ fn is_struck<N: Unsigned>(before: Candidates<N>, after: Candidates<N>, color: N)
 
 // Rules out a color that already has a rank.
 pub inline fn Candidates.strike(edit self, color: N) {
-  tested claim is_struck(old self, self, color)
+  claim is_struck(old self, self, color)
 
   same = masks.bitmask_x16(turn => @proposals[turn] == color)
   @open &= ~same
@@ -40,7 +40,7 @@ pub inline fn Candidates.strike(edit self, color: N) {
 // The next candidate, and which proposal it was.
 pub inline fn Candidates.next(edit self) -> (N, masks.Lane16)? {
   // No color appears twice, since a candidate comes from an open proposal and is then struck out.
-  tested claim match result {
+  claim match result {
     some((color, turn)) =>
       (old self).is_open(turn) and color == @proposals[turn] and is_struck(old self, self, color)
     none => old @open == 0 and @open == 0

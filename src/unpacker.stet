@@ -8,7 +8,7 @@ import ./palette
 const batch_size = 1 << 19
 
 pub fn unpack<E>(contents: Contents, on_row: fn([u8]) fails E) fails E | Problem {
-  claim never panics
+  tested claim never panics
 
   match numbers.width_for(contents.colors.size) {
     :bits8 => in_turn<u8, E>(contents, on_row)
@@ -23,6 +23,8 @@ pub fn unpack_on_two_cores<E>(
   pixels_in_batch: Size = batch_size,
   on_row: nonblocking fn([u8]) fails E,
 ) fails E | Problem {
+  tested claim never panics
+
   match numbers.width_for(contents.colors.size) {
     :bits8 => side_by_side<u8, E>(contents, pixels_in_batch, on_row)
     :bits16 => side_by_side<u16, E>(contents, pixels_in_batch, on_row)
