@@ -1,6 +1,7 @@
 #!/usr/bin/env python3
 """Runs large and extreme pictures through the built program, $PROGRAM."""
 import os
+import pathlib
 import random
 import subprocess
 import time
@@ -17,12 +18,22 @@ def run(command, data):
     return done, time.monotonic() - start
 
 
+def run_on_files(command, data):
+    """Unlike a pipe, a large file is read on all cores, and written while another core decodes."""
+    source, target = pathlib.Path("large.in"), pathlib.Path("large.out")
+    source.write_bytes(data)
+    subprocess.run([PROGRAM, command, source, target], check=True)
+    return target.read_bytes()
+
+
 def check(name, picture, max_size):
     packed, pack_time = run("pack", picture)
     assert packed.returncode == 0, (name, packed.stderr)
     unpacked, unpack_time = run("unpack", packed.stdout)
     assert unpacked.returncode == 0, (name, unpacked.stderr)
     assert unpacked.stdout == picture, f"{name} didn't come back"
+    assert run_on_files("pack", picture) == packed.stdout, f"{name} packs differently from a file"
+    assert run_on_files("unpack", packed.stdout) == picture, f"{name} didn't come back in a file"
     size = len(packed.stdout)
     print(f"{name}: {len(picture)} to {size} bytes, {pack_time:.2f} s, and {unpack_time:.2f} s back")
     assert size <= max_size, f"{name} should pack into {max_size} bytes"
