@@ -6,6 +6,9 @@
   doesn't read PNG or GIF.
 - **Does a region that isn't checkered get a trial?** No. The spec gives the wider neighborhood to
   checkered regions, and makes a lower trial cost necessary, not sufficient.
+- **May the format change for the sake of speed?** Taken as no, so a picture packs to the same bytes
+  as it did before tuning. Each pixel depends on all those before it, so decoding takes one core. A
+  version with independent strips could use them all, but its files would be larger.
 
 ## Rules that must always hold
 1. Every pixel comes back exactly, including the color hidden under full transparency.
