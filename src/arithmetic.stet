@@ -38,8 +38,12 @@ inline fn Interval.narrow(edit self, split: u32, bit: Bool) {
 
 inline fn Interval.is_top_byte_settled(self) -> Bool { (@low ^ @high) >> 24 == 0 }
 
+// The bits in which the two ends agree. A shift always loses some, so shifting comes to an end.
+spec fn Interval.shared_bits(self) -> u32 { ~(@low ^ @high) }
+
 inline fn Interval.shift(edit self) -> u8 {
   require @is_top_byte_settled()
+  claim @shared_bits() < (old self).shared_bits()
 
   settled = u8(@low >> 24)
   (@low, @high) = (@low <<% 8, (@high <<% 8) | 0xff)
@@ -55,8 +59,15 @@ pub Encoder is Coder {
   is_encoder = true
 
   inline fn code(edit self, chance: Chance, bit: Bool) -> Bool {
+    claim terminates
+
     @interval.narrow(@interval.split(chance), bit)
-    while @interval.is_top_byte_settled() { @output.push(@interval.shift()) }
+    while @interval.is_top_byte_settled() {
+      decreases @interval.shared_bits()
+
+      @output.push(@interval.shift())
+    }
+
     bit
   }
 
@@ -117,10 +128,15 @@ pub Decoder is Coder {
   is_encoder = false
 
   inline fn code(edit self, chance: Chance, _bit: Bool) -> Bool {
+    claim never panics
+    claim terminates
+
     split = @interval.split(chance)
     bit = @value <= split
     @interval.narrow(split, bit)
     while @interval.is_top_byte_settled() {
+      decreases @interval.shared_bits()
+
       _ = @interval.shift()
       @value = (@value <<% 8) | u32(@input.get(@position) else 0)
 
@@ -138,7 +154,7 @@ pub Decoder is Coder {
 pub fn Decoder.bytes_left(self) -> Int { @input.size + lookahead - @position }
 
 // A decoder without its input, which is then free to grow.
-pub type Paused { interval: Interval, value: u32, position: Int }
+pub type Paused { interval: Interval, value: u32, pub readonly position: Int }
   where interval.low < interval.high, position >= 0
 
 pub fn Decoder.paused(self) -> Paused {

@@ -11,7 +11,7 @@ pub const capacity = 16
 pub type Turn = u8 where it < capacity
 
 // Each bit of `open` says whether one proposal is still to be considered.
-pub type Candidates<N: Unsigned> { proposals: [N; capacity], open: u16 }
+pub type Candidates<N: Unsigned> { proposals: [N; capacity], pub readonly open: u16 }
 
 pub inline fn Candidates.new<N: Unsigned>(proposals: [N; capacity], open: u16) -> Candidates<N> {
   Candidates { proposals, open }
@@ -45,6 +45,8 @@ pub inline fn Candidates.next(edit self) -> (N, masks.Lane16)? {
       (old self).is_open(turn) and color == @proposals[turn] and is_struck(old self, self, color)
     none => old @open == 0 and @open == 0
   }
+
+  claim result is none or @open < old @open
 
   if @open == 0 { return none }
   turn = @open.trailing_zeros()

@@ -1,5 +1,5 @@
 // Runs the model over a picture, in either direction. Both can stop partway and go on later.
-import ./arithmetic { Cost, Decoder, Encoder, Paused }
+import ./arithmetic { Cost, Decoder, Encoder, Paused, lookahead }
 import ./grid { Cursor, Grid }
 import ./model { Model }
 import ./numbers { Unsigned }
@@ -18,6 +18,8 @@ pub type Writer<N: Unsigned> {
 }
 
 pub fn Writer.new<N: Unsigned>(grid: Grid) -> Writer<N> {
+  require grid.colors.size <= 1 << N.bits
+
   Writer {
     model: Model.new(grid.shape.width, grid.colors.size),
     encoder: Encoder.new(),
@@ -53,7 +55,14 @@ pub fn Writer.write(edit self, grid: Grid, is_wide: [Bool]) -> Written {
 pub type Reader<N: Unsigned> { model: Model<N>, decoder: Paused?, pub readonly rows_read: Size }
 
 pub fn Reader.new<N: Unsigned>(width: Side, color_count: ColorCount) -> Reader<N> {
+  require color_count <= 1 << N.bits
+
   Reader { model: Model.new(width, color_count), decoder: none, rows_read: 0 }
+}
+
+// Whether the body is long enough to be the one that has been read so far.
+pub spec fn Reader.can_resume(self, body: [u8]) -> Bool {
+  if @decoder is some(paused) { paused.position <= body.size + lookahead + 1 } else { true }
 }
 
 // Decodes more rows, and hands over each one's palette numbers. Returns how many of the body's
@@ -65,6 +74,10 @@ pub fn Reader.read<N: Unsigned, E>(
   rows: Size,
   on_row: fn([N]) fails E,
 ) -> Int fails E {
+  claim if succeeds {
+    @can_resume(body) and min(rows, 1) <= @rows_read - old @rows_read <= rows
+  }
+
   var decoder = if @decoder is some(paused) { paused.resume(body) } else { Decoder.new(body) }
   var no_costs = List<Cost>()
   for _ in 0..rows {

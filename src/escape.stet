@@ -1,6 +1,7 @@
 // Codes a color that wasn't among a pixel's candidates, by its place in the palette.
 import ./arithmetic { Coder }
 import ./estimate { Estimate }
+import ./numbers { Unsigned }
 import ./palette { ColorCount }
 
 // A number's bits are coded from the top, each by an estimate for the bits above it. In a huge
@@ -8,14 +9,17 @@ import ./palette { ColorCount }
 const learned_bits = 16
 const even_chance = 32768
 
-pub type Escape {
+pub type Escape<N: Unsigned> {
   color_count: ColorCount,
   colors_seen: Size,
   is_new: Estimate,
   tree: List<Estimate>,
 }
+  claim @color_count <= 1 << N.bits
 
-pub fn Escape.new(color_count: ColorCount) -> Escape {
+pub fn Escape.new<N: Unsigned>(color_count: ColorCount) -> Escape<N> {
+  proved require color_count <= 1 << N.bits
+
   tree = List.filled(1 << min((color_count - 1).bit_width(), learned_bits), Estimate.new())
 
   // Color 0 surrounds the picture, so it counts as seen from the start.
@@ -23,17 +27,19 @@ pub fn Escape.new(color_count: ColorCount) -> Escape {
 }
 
 // A damaged file can make this return a number that's outside the palette.
-pub fn Escape.code(edit self, edit coder: any Coder, color: u32) -> u32 {
-  if @colors_seen < @color_count and @is_new.code(edit coder, color == @colors_seen) {
+pub fn Escape.code(edit self, edit coder: any Coder, color: N) -> N {
+  if @colors_seen < @color_count and @is_new.code(edit coder, color.widened() == @colors_seen) {
     @colors_seen += 1
-    return u32(@colors_seen - 1)
+    return N.narrowed(u32(@colors_seen - 1))
   }
 
   width = (@color_count - 1).bit_width()
   var number = u32(0)
   for place in reverse 0..width {
+    invariant number < 1 << N.bits
+
     node = (1 << (width - 1 - place)) + (Int(number) >> (place + 1))  // A 1, and the bits so far.
-    bit = (color >> place) & 1 == 1
+    bit = (color.widened() >> place) & 1 == 1
     coded = if node < @tree.size {
       @tree[node].code(edit coder, bit)
     } else {
@@ -43,5 +49,5 @@ pub fn Escape.code(edit self, edit coder: any Coder, color: u32) -> u32 {
     number |= u32(Int(coded)) << place
   }
 
-  number
+  N.narrowed(number)
 }

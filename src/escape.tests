@@ -1,7 +1,7 @@
 import ./arithmetic { Decoder, Encoder }
 
 fn encoded(color_count: ColorCount, colors: [u32]) -> List<u8> {
-  var encoder = Encoder.new(), escape = Escape.new(color_count)
+  var encoder = Encoder.new(), escape = Escape.new<u32>(color_count)
   for color in colors { expect escape.code(edit encoder, color) == color }
   encoder.finish()
 }
@@ -10,7 +10,7 @@ test "any color of any palette comes back" (picks: List<u32>) {
   color_count = each(1, 2, 5, 65_536, 65_537, 1 << 32)
   colors = picks.map(pick => u32(Int(pick) % color_count))
   bytes = encoded(color_count, colors)
-  var decoder = Decoder.new(bytes), escape = Escape.new(color_count)
+  var decoder = Decoder.new(bytes), escape = Escape.new<u32>(color_count)
   for color in colors { expect escape.code(edit decoder, 0) == color }
 }
 

@@ -20,11 +20,13 @@ pub type Model<N: Unsigned> {
   flat_spans: [Estimate; flat_classes],
   narrow: Box<Ranker<N, narrow_size>>,
   wide: Box<Ranker<N, wide_size>>?,  // Like the guesser, it's made when it's first needed.
-  escape: Escape,
+  escape: Escape<N>,
   guesser: Box<Guesser<N>>?,
 } where is_wide.size == regions.count_along(window.width)
 
 pub fn Model.new<N: Unsigned>(width: Side, color_count: ColorCount) -> Model<N> {
+  proved require color_count <= 1 << N.bits
+
   Model {
     window: Window.new(width),
     is_wide: List.filled(regions.count_along(width), false),
@@ -39,6 +41,8 @@ pub fn Model.new<N: Unsigned>(width: Side, color_count: ColorCount) -> Model<N> 
 
 // Codes which regions are wide, before the first row that crosses them. A decoder passes none.
 pub fn Model.code_regions(edit self, edit coder: any Coder, is_wide: [Bool]?) {
+  require is_wide is none or is_wide?.size == @is_wide.size
+
   var left = false
   for column, edit flag in @is_wide {
     // Until it's overwritten, the flag is that of the region above.
@@ -61,8 +65,12 @@ pub fn Model.row(self) -> [N] { @window.row() }
 
 // Codes the current row. An encoder adds what each span costs to its column in `costs`.
 pub simd fn Model.code_row(edit self, edit coder: any Coder, edit costs: [Cost]) {
+  claim terminates
+
   var column: Size = 0
   while column < @is_wide.size {
+    decreases @is_wide.size - column
+
     if @is_wide[column] {
       edit wide = made(edit @wide, () => Ranker.new<N, wide_size>())
       code_span(edit wide.value, edit @window, edit @guesser, edit coder, edit @escape, column)
@@ -92,6 +100,10 @@ simd fn Model.code_flat_spans<N: Unsigned, C: Coder>(
   first: Size,
   edit costs: [Cost],
 ) -> (Size, Bool) {
+  require first < @is_wide.size
+  claim first <= result.0 <= @is_wide.size
+  claim if not @is_wide[first] and (old @window).is_flat(first) { result != (first, false) }
+
   flat = @window.before(first)
   edit estimate = @flat_spans[flat_class(flat)]
   for column in first..@is_wide.size {
@@ -110,7 +122,7 @@ inline fn code_span<N: Unsigned, n, C: Coder>(
   edit window: Window<N>,
   edit guesses: Box<Guesser<N>>?,
   edit coder: C,
-  edit escape: Escape,
+  edit escape: Escape<N>,
   column: Size,
 ) {
   size = window.span_size(column)

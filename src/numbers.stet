@@ -10,21 +10,29 @@ pub table width_for(color_count: Size) -> Width {
 }
 
 pub trait Unsigned: Addable {
+  const bits: Int
+
   widened(self) -> u32
   narrowed(number: u32) -> Self
 }
 
 pub u8 is Unsigned {
+  bits = 8
+
   inline fn widened(self) -> u32 { self }
   inline fn narrowed(number: u32) -> u8 { u8(number) }
 }
 
 pub u16 is Unsigned {
+  bits = 16
+
   inline fn widened(self) -> u32 { self }
   inline fn narrowed(number: u32) -> u16 { u16(number) }
 }
 
 pub u32 is Unsigned {
+  bits = 32
+
   inline fn widened(self) -> u32 { self }
   inline fn narrowed(number: u32) -> u32 { number }
 }

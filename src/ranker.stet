@@ -59,15 +59,21 @@ pub fn Ranker.new<N: Unsigned, n>() -> Box<Ranker<N, n>> {
 pub simd fn Ranker.code_span(
   edit self,
   edit coder: any Coder,
-  edit escape: Escape,
+  edit escape: Escape<N>,
   size: SpanSize,
   looks_ahead: Bool,
 ) {
+  proved require n != narrow_size or @patch.knows_flat_runs()
+  claim terminates
+
   if looks_ahead { @look_ahead() } else if n != narrow_size { @outlook.start_wide(@patch) }
 
   // The outlook holds for a pixel if all the pixels within its reach were as expected.
   var foreseen_from = if looks_ahead { 0 } else { region_side }, x: SpanSize = 0
   while x < size {
+    invariant n != narrow_size or @patch.knows_flat_runs()
+    decreases size - x
+
     if n == narrow_size and @patch.is_flat(x) {
       end = min(x + @patch.flat_run(x), size)
       x = @code_flat_run(edit coder, x, end, edit foreseen_from)
@@ -114,6 +120,8 @@ inline fn Ranker.code_flat_run(
   to: SpanSize,
   edit foreseen_from: Int,
 ) -> SpanSize {
+  claim result >= from
+
   flat = @patch.n(from)
   var estimate = @flat_pixels[flat_class(flat)], x: SpanSize = from
   while x < to and estimate.code(edit coder, @patch.at(x) == flat) {
@@ -129,7 +137,7 @@ inline fn Ranker.code_flat_run(
 inline fn Ranker.code_pixel(
   edit self,
   edit coder: any Coder,
-  edit escape: Escape,
+  edit escape: Escape<N>,
   x: Place,
   is_foreseen: Bool,
 ) -> N {
@@ -175,7 +183,7 @@ inline fn Ranker.code_pixel(
 simd fn Ranker.code_later_rank(
   edit self,
   edit coder: any Coder,
-  edit escape: Escape,
+  edit escape: Escape<N>,
   x: Place,
   ruled_out: N?,
 ) -> N {
@@ -189,8 +197,10 @@ simd fn Ranker.code_later_rank(
 
   var color = @patch.at(x)
   loop {
+    decreases candidates.open
+
     (candidate, turn) = candidates.next() else {
-      color = N.narrowed(escape.code(edit coder, color.widened()))
+      color = escape.code(edit coder, color)
       break
     }
 

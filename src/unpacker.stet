@@ -8,7 +8,7 @@ import ./palette
 const batch_size = 1 << 19
 
 pub fn unpack<E>(contents: Contents, on_row: fn([u8]) fails E) fails E | Problem {
-  tested claim never panics
+  claim never panics
 
   match numbers.width_for(contents.colors.size) {
     :bits8 => in_turn<u8, E>(contents, on_row)
@@ -32,12 +32,24 @@ pub fn unpack_on_two_cores<E>(
   }
 }
 
+// No file can crash or hang the decoder, on one core or two. The prover can't follow a pipeline
+// that writes to a file, as main's does, so this is proved of a caller that drops the rows.
+pub fn unpack_and_discard(contents: Contents, pixels_in_batch: Size) {
+  claim never panics
+  claim terminates
+
+  unpack(contents, _ => {}) catch _ {}
+  unpack_on_two_cores(contents, pixels_in_batch, _ => {}) catch _ {}
+}
+
 // On one core, a batch should stay in the cache.
 const small_batch_size = 1 << 15
 
 fn in_turn<N: Unsigned, E>(contents: Contents, on_row: fn([u8]) fails E) fails E | Problem {
   var reader = Reader.new<N>(contents.shape.width, contents.colors.size), batch: Batch<N> = Batch {}
   while reader.rows_read < contents.shape.height {
+    decreases contents.shape.height - reader.rows_read
+
     batch.decode(edit reader, contents, small_batch_size)
     batch.hand_over(contents, on_row)
   }
@@ -68,6 +80,10 @@ type Batch<N: Unsigned> {
 }
 
 fn Batch.decode(edit self, edit reader: Reader<N>, contents: Contents, pixels: Size) {
+  proved require reader.rows_read <= contents.shape.height, reader.can_resume(contents.body)
+  claim reader.rows_read <= contents.shape.height, reader.can_resume(contents.body)
+  claim reader.rows_read >= min(old reader.rows_read + 1, contents.shape.height)
+
   rows_left = contents.shape.height - reader.rows_read
   rows = min(rows_for(pixels, contents), rows_left)
   @numbers.clear()

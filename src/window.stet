@@ -12,6 +12,7 @@ pub type Window<N: Unsigned> {
   row_phase: Phase,  // How many rows have been started, modulo the period.
   rows: [List<N>; reach + 1],
 }
+  claim every row in @rows { row.size == @width + patch_width }
 
 pub fn Window.new<N: Unsigned>(width: Side) -> Window<N> {
   // Unlike a copy, a new list of zeros takes no memory until it's used.
