@@ -1,7 +1,8 @@
 // Reads a picture a piece at a time, so that its raw pixels are never all in memory.
 import cores
 import io
-import ./grid { Grid, GridBuilder, piece_count }
+import system
+import ./grid { Grid, GridBuilder, are_pieces_of, piece_count, piece_of }
 import ./netpbm { Problem }
 import ./picture { Shape }
 import ./piece { Piece, piece_size }
@@ -9,8 +10,23 @@ import ./piece { Piece, piece_size }
 // A smaller file isn't worth starting the other cores for.
 const large_file_size = 1 << 20
 
+// Whether the file ends with the grid's pixels, exactly.
+pub spec fn ends_with_pixels(file: [u8], grid: Grid) -> Bool {
+  start = file.size - grid.shape.raster_size()
+  start >= 0 and grid.shows(file[start..])
+}
+
 // Reads standard input if there's no path.
 pub fn load(path: Path?, large_size: Size = large_file_size) -> Grid {
+  // Each pixel's palette number stands for exactly its color in the input, unless that's changed
+  // while it's being read.
+  claim never uses files except [files.read]
+  claim every contents: List<u8> {
+    every io.reader_or_stdin(_) returned input {
+      if succeeds and io.holds(input.name, contents) { ends_with_pixels(contents, result) }
+    }
+  }
+
   var reader = io.reader_or_stdin(path)
 
   // A pipe has no size, and a name such as /dev/fd/3 may only be readable in order.
@@ -23,42 +39,105 @@ pub fn load(path: Path?, large_size: Size = large_file_size) -> Grid {
 }
 
 fn load_in_order(edit reader: io.Reader) -> Grid {
+  proved require reader.end == system.no_limit
+  claim every contents: List<u8> {
+    if succeeds and io.holds(old reader.name, contents) { ends_with_pixels(contents, result) }
+  }
+
   shape = read_header(edit reader)
+  spec raster_start = reader.position()
   var builder = GridBuilder.new()
   for number in 0..piece_count(shape) {
+    invariant reader.name == old reader.name and reader.end == system.no_limit
+    invariant builder.pieces.size == number
+    invariant every contents: List<u8> {
+      if io.holds(reader.name, contents) { reader.position() <= contents.size }
+    }
+
+    invariant reader.position()
+      == raster_start + min(number * piece_size * shape.color_size(), shape.raster_size())
+    invariant every contents: List<u8> {
+      if io.holds(reader.name, contents) and contents.size == raster_start + shape.raster_size() {
+        are_pieces_of(builder.pieces, contents[raster_start..], shape.color_size())
+      }
+    }
+
     (_, size) = piece_bounds(shape, number)
     if reader.fill(size) < size { fail Problem.missing_pixels }
+    prove every contents: List<u8> {
+      if io.holds(reader.name, contents) and contents.size == raster_start + shape.raster_size() {
+        reader.buffered()[..size] == piece_of(contents[raster_start..], number, shape.color_size())
+      }
+    }
+
     builder.add(Piece.of(reader.buffered()[..size], shape.color_size()))
     reader.skip(size)
   }
 
+  prove reader.position() == raster_start + shape.raster_size()
   if reader.fill(1) > 0 { fail Problem.trailing_bytes }
   builder.finish(shape)
 }
 
 fn load_on_all_cores(file: io.File, file_size: Size) -> Grid {
+  claim every contents: List<u8> {
+    if succeeds and io.holds(file.name, contents) and contents.size == file_size {
+      ends_with_pixels(contents, result)
+    }
+  }
+
   var reader = file.reader()
   shape = read_header(edit reader)
   raster_start = reader.position()
   netpbm.check_raster_size(shape, file_size - raster_start)
 
-  cores
-    .fold(
-      List.filled_by(piece_count(shape), number => piece_bounds(shape, number)),
-      :in_order,
-      GridBuilder.new(),
-      ((start, size)) => {
-        // As with a Reader, a file that has shrunk since it was opened is busy.
-        raster = file.read_exact(raster_start + start, size) else fail file.error(:busy)
-        Piece.of(raster, shape.color_size())
-      },
-      (edit builder, take next) => builder.add(next),
-    )
-    .finish(shape)
+  read_pieces(file, raster_start, shape).finish(shape)
+}
+
+fn read_pieces(file: io.File, raster_start: Size, shape: Shape) -> GridBuilder {
+  claim every contents: List<u8> {
+    if succeeds
+        and io.holds(file.name, contents)
+        and contents.size == raster_start + shape.raster_size() {
+      are_pieces_of(result.pieces, contents[raster_start..], shape.color_size())
+    }
+  }
+
+  cores.fold(
+    List.filled_by(piece_count(shape), number => number),
+    :in_order,
+    GridBuilder.new(),
+    number => read_piece(file, raster_start, shape, number),
+    (edit builder, take next) => builder.add(next),
+  )
+}
+
+fn read_piece(file: io.File, raster_start: Size, shape: Shape, number: Size) -> Piece {
+  claim every contents: List<u8> {
+    if succeeds
+        and io.holds(file.name, contents)
+        and contents.size == raster_start + shape.raster_size() {
+      result.shows(
+        piece_of(contents[raster_start..], number, shape.color_size()),
+        shape.color_size(),
+      )
+    }
+  }
+
+  // As with a Reader, a file that has shrunk since it was opened is busy.
+  (start, size) = piece_bounds(shape, number)
+  raster = file.read_exact(raster_start + start, size) else fail file.error(:busy)
+  Piece.of(raster, shape.color_size())
 }
 
 // Where a piece starts in the raster, and how many bytes it has.
 fn piece_bounds(shape: Shape, number: Size) -> (Size, Size) {
+  claim every raster: List<u8> {
+    if raster.size == shape.raster_size() {
+      piece_of(raster, number, shape.color_size()) == raster[result.0..result.0 + result.1]
+    }
+  }
+
   full_size = piece_size * shape.color_size()
   (number * full_size, min(full_size, shape.raster_size() - number * full_size))
 }

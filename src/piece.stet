@@ -37,6 +37,8 @@ pub data Pixels {
   high_bytes: List<[u8; block_size]> = [],
 }
 
+pub fn Pixels.block_count(self) -> Int { @runs.sum(run => run.repeats()) }
+
 // The number of one of a block's pixels, or -1 if there's no such block.
 pub spec fn Pixels.number_in(self, block: Int, i: Int) -> Int {
   require 0 <= i < block_size
@@ -72,6 +74,8 @@ pub data Piece { colors: List<Color>, pixels: Pixels, checksum: u32 }
 
 // Whether each of the raster's pixels has a number that stands for exactly its color.
 pub spec fn Piece.shows(self, raster: [u8], color_size: ColorSize) -> Bool {
+  opaque
+
   every pixel in 0..raster.size / color_size {
     @colors.get(@pixels.number_at(pixel)) is some(color)
       and has_pixel(raster, pixel, color_size, color)
