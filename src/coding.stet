@@ -1,6 +1,7 @@
 // Runs the model over a picture, in either direction. Both can stop partway and go on later.
 import ./arithmetic { Cost, Decoder, Encoder, Paused, lookahead }
-import ./grid { Cursor, Grid }
+import ./cursor { Cursor }
+import ./grid { Grid }
 import ./model { Model }
 import ./numbers { Unsigned }
 import ./palette { ColorCount }

@@ -1,5 +1,6 @@
 // Pictures for the tests of several modules.
-import ./grid { Cursor, Grid, GridBuilder }
+import ./cursor { Cursor }
+import ./grid { Grid, GridBuilder }
 import ./picture { Shape, Side }
 import ./piece { Piece, block_size, piece_size }
 

@@ -1,10 +1,11 @@
 // A whole picture as palette numbers, which is what the encoder reads.
 import crc
 import parallel
+import ./cursor { Cursor }
 import ./numbers { Unsigned }
 import ./palette { Color, has_pixel, max_colors }
 import ./picture { ColorSize, Shape }
-import ./piece { Piece, Pixels, block_size, blocks_in, piece_size }
+import ./piece { Piece, Pixels, block_size, piece_size }
 
 // A piece, with the number that each of its colors has in the whole picture's palette.
 pub data Part { numbers: List<u32>, pixels: Pixels, checksum: u32 }
@@ -21,6 +22,11 @@ spec fn Part.number_at(self, pixel: Int) -> u32? { @numbers.get(@pixels.number_a
 // A pixel's palette number, counting row by row.
 pub spec fn Grid.number_at(self, pixel: Int) -> u32? {
   (try @parts.get(pixel.floor_div(piece_size))).number_at(pixel.floor_mod(piece_size))
+}
+
+// Whether these are the grid's numbers, from the pixel `first` on.
+pub spec fn Grid.has_numbers(self, first: Int, numbers: [any Unsigned]) -> Bool {
+  every i, number in numbers { @number_at(first + i) == number.widened() }
 }
 
 // Whether each pixel's number stands for exactly the color that it has in this raster.
@@ -116,71 +122,6 @@ proof fn pixel_is_in_its_piece(grid: Grid, piece: Piece, raster: [u8], pixel: In
   }
 
   cases color_size
-}
-
-// Reads a grid's numbers in order.
-pub type Cursor<N: Unsigned> {
-  part: Size,
-  numbers: List<N>,  // The part's numbers, at the width that's wanted.
-  next_run: Size = 0,
-  left_in_run: Size = 0,  // In pixels.
-  // The run's block twice over, so that a block's worth can be copied from any place in it.
-  blocks: [N; 2 * block_size] = [0; 2 * block_size],
-}
-
-// Starts at this pixel, counting row by row.
-pub fn Cursor.at<N: Unsigned>(grid: Grid, pixel: Size) -> Cursor<N> {
-  part = grid.parts[pixel / piece_size]
-  var cursor = Cursor {
-    part: pixel / piece_size,
-    numbers: part.numbers.map(each => N.narrowed(each)),
-  }
-
-  var to_skip = pixel % piece_size
-  while to_skip >= block_size * part.pixels.runs[cursor.next_run].repeats() {
-    to_skip -= block_size * part.pixels.runs[cursor.next_run].repeats()
-    cursor.next_run += 1
-  }
-
-  cursor.start_run(part.pixels)
-  cursor.left_in_run -= to_skip
-  cursor
-}
-
-inline fn Cursor.start_run(edit self, pixels: Pixels) {
-  run = pixels.runs[@next_run]
-  block = pixels.block(run.block(), @numbers)
-  @blocks[..block_size].copy_from(block)
-  @blocks[block_size..].copy_from(block)
-  @next_run += 1
-  @left_in_run = block_size * run.repeats()
-}
-
-// Puts the next `count` numbers at the start of `out`, and may overwrite a block's worth after
-// them.
-pub simd fn Cursor.read(edit self, grid: Grid, count: Size, edit out: [N]) {
-  require count + block_size <= out.size
-
-  var done: Size = 0
-  while done < count {
-    if @left_in_run == 0 {
-      pixels = grid.parts[@part].pixels
-      if @next_run < pixels.runs.size {
-        @start_run(pixels)
-      } else {
-        self = Cursor.at(grid, (@part + 1) * piece_size)
-      }
-    }
-
-    start = (-@left_in_run).floor_mod(block_size)
-    taken = min(@left_in_run, count - done)
-    for at in done..done + taken by block_size {
-      out[at..at + block_size].copy_from(@blocks[start..start + block_size])
-    }
-
-    @left_in_run -= taken
-    done += taken
-  }
 }
 
 // Whether painting the grid in these colors gives pixels with the checksums of those that were

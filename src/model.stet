@@ -2,7 +2,8 @@
 import ./arithmetic { Coder, Cost }
 import ./escape { Escape }
 import ./estimate { Estimate }
-import ./grid { Cursor, Grid }
+import ./cursor { Cursor }
+import ./grid { Grid }
 import ./guesser { Guesser }
 import ./neighborhood { narrow_size, wide_size }
 import ./numbers { Unsigned }

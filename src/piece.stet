@@ -29,6 +29,15 @@ pub spec fn blocks_in(runs: [Run]) -> [Int] {
   blocks_in(runs[..runs.size - 1]) + range_list(0, last.repeats()).map(_ => Int(last.block()))
 }
 
+// The places that a run covers have its block.
+pub proof fn block_of_run(runs: [Run], run: Int, place: Int) {
+  require 0 <= run < runs.size
+  require blocks_in(runs[..run]).size <= place < blocks_in(runs[..run + 1]).size
+  claim blocks_in(runs).get(place) == Int(runs[run].block())
+
+  if run < runs.size - 1 { block_of_run(runs[..runs.size - 1], run, place) }
+}
+
 // A pixel's number in the piece's palette is split into two bytes. The high ones are left out for
 // blocks that came while the palette had at most 256 colors.
 pub data Pixels {

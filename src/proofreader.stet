@@ -4,7 +4,8 @@
 import ./arithmetic { lookahead }
 import ./coding { Reader }
 import ./container { Contents }
-import ./grid { Cursor, Grid }
+import ./cursor { Cursor }
+import ./grid { Grid }
 import ./numbers { Unsigned }
 import ./piece { block_size }
 

@@ -2,7 +2,8 @@
 //
 // Regions are numbered row by row. Those at the right and bottom edges may be cut short.
 import masks
-import ./grid { Cursor, Grid }
+import ./cursor { Cursor }
+import ./grid { Grid }
 import ./neighborhood { reach }
 import ./numbers { Unsigned }
 import ./picture { Side }

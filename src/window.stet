@@ -1,6 +1,7 @@
 // The row being coded and the rows just above it. It's all of a picture that a decoder holds.
 import masks
-import ./grid { Cursor, Grid }
+import ./cursor { Cursor }
+import ./grid { Grid }
 import ./neighborhood { Patch, Phase, Span, SpanSize, patch_width, reach, wide_size }
 import ./numbers { Unsigned }
 import ./picture { Side }
