@@ -19,6 +19,11 @@ pub inline fn Candidates.new<N: Unsigned>(proposals: [N; capacity], open: u16) -
 
 fn Candidates.is_open(self, turn: masks.Lane16) -> Bool { (@open >> turn) & 1 == 1 }
 
+// Whether this color is still to come.
+pub spec fn Candidates.has(self, color: N) -> Bool {
+  any turn in 0..capacity { @is_open(turn) and @proposals[turn] == color }
+}
+
 // Whether `after` has lost every proposal of this color, and no other.
 fn is_struck<N: Unsigned>(before: Candidates<N>, after: Candidates<N>, color: N) -> Bool {
   after.proposals == before.proposals
@@ -32,6 +37,7 @@ fn is_struck<N: Unsigned>(before: Candidates<N>, after: Candidates<N>, color: N)
 // Rules out a color that already has a rank.
 pub inline fn Candidates.strike(edit self, color: N) {
   claim is_struck(old self, self, color)
+  claim not @has(color)
 
   same = masks.bitmask_x16(turn => @proposals[turn] == color)
   @open &= ~same
@@ -47,6 +53,11 @@ pub inline fn Candidates.next(edit self) -> (N, masks.Lane16)? {
   }
 
   claim result is none or @open < old @open
+  claim if result is some((color, _)) {
+    (old self).has(color) and every left: N {
+      if @has(left) { left != color and (old self).has(left) }
+    }
+  }
 
   if @open == 0 { return none }
   turn = @open.trailing_zeros()

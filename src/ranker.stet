@@ -10,6 +10,7 @@ import ./history { Followers, History, longest_streak }
 import ./judge { Evidence, Judge, RankClass, last_rank_class }
 import ./neighborhood { Patch, Place, SpanSize, narrow_size, pattern_count, reach }
 import ./numbers { Unsigned }
+import ./offers { Offers }
 import ./outlook { Outlook }
 import ./regions { region_side }
 
@@ -29,6 +30,7 @@ pub inline fn flat_class(color: any Unsigned) -> Size {
 // A ranker is for neighborhoods of n pixels. It's one block, so one register reaches all of it.
 pub type Ranker<N: Unsigned, n> {
   pub patch: Patch<N>,  // The span to code.
+  offers: Offers<N>,
   outlook: Outlook,
   was_judging: Bool,         // Whether the last span needed the judge.
   by_streak: [Estimate; 9],  // Indexed by the streak's width in bits.
@@ -43,6 +45,7 @@ pub type Ranker<N: Unsigned, n> {
 pub fn Ranker.new<N: Unsigned, n>() -> Box<Ranker<N, n>> {
   Box.of(Ranker {
     patch: Patch {},
+    offers: Offers.new(),
     outlook: Outlook {},
     was_judging: false,
     by_streak: [Estimate.new(); 9],
@@ -66,21 +69,28 @@ pub simd fn Ranker.code_span(
   proved require n != narrow_size or @patch.knows_flat_runs()
   claim terminates
 
+  // All of a span's bits, apart from an escaped color's, are offers on one record.
+  claim never uses Estimate.code except [Offers.by_estimate, Escape.code]
+  claim never uses Judge.code except [Offers.by_judge]
+  claim Offers.new.calls.size == 1
+
+  @offers = Offers.new()
   if looks_ahead { @look_ahead() } else if n != narrow_size { @outlook.start_wide(@patch) }
 
   // The outlook holds for a pixel if all the pixels within its reach were as expected.
   var foreseen_from = if looks_ahead { 0 } else { region_side }, x: SpanSize = 0
   while x < size {
     invariant n != narrow_size or @patch.knows_flat_runs()
+    invariant @offers.are_before(x)
     decreases size - x
 
     if n == narrow_size and @patch.is_flat(x) {
-      end = min(x + @patch.flat_run(x), size)
-      x = @code_flat_run(edit coder, x, end, edit foreseen_from)
+      (flat, end) = (@patch.n(x), min(x + @patch.flat_run(x), size))
+      x = @code_flat_run(edit coder, flat, x, end, edit foreseen_from)
       if x >= end { continue }
       @outlook.revise_whole<N, n>(@patch, x)
       @outlook.revise_core<N, n>(@patch, x)
-      @settle(x, @code_later_rank(edit coder, edit escape, x, @patch.n(x)), edit foreseen_from)
+      @settle(x, @code_later_rank(edit coder, edit escape, x, flat), edit foreseen_from)
       x += 1
       continue
     }
@@ -116,15 +126,19 @@ inline fn Ranker.settle(edit self, x: Place, color: N, edit foreseen_from: Int) 
 inline fn Ranker.code_flat_run(
   edit self,
   edit coder: any Coder,
+  flat: N,
   from: Place,
   to: SpanSize,
   edit foreseen_from: Int,
 ) -> SpanSize {
+  proved require @offers.are_before(from)
   claim result >= from
+  claim if result < to { @offers.end_with(result, flat) } else { @offers.are_before(result) }
 
-  flat = @patch.n(from)
   var estimate = @flat_pixels[flat_class(flat)], x: SpanSize = from
-  while x < to and estimate.code(edit coder, @patch.at(x) == flat) {
+  while x < to and @offers.by_estimate(@patch, x, flat, edit coder, edit estimate) {
+    invariant @offers.are_before(x)
+
     @settle(x, flat, edit foreseen_from)
     x += 1
   }
@@ -141,19 +155,23 @@ inline fn Ranker.code_pixel(
   x: Place,
   is_foreseen: Bool,
 ) -> N {
+  proved require @offers.are_before(x)
+  claim @offers.are_before(x + 1)
+
   whole_key = @outlook.whole_keys[x]
   whole = @whole_history.followers(whole_key)
   if whole.has_streak(sure_streak) {
     if whole.has_streak(longest_streak) {
-      if @by_streak[longest_streak.bit_width()].code(edit coder, @patch.at(x) == whole.latest) {
+      edit estimate = @by_streak[longest_streak.bit_width()]
+      if @offers.by_estimate(@patch, x, whole.latest, edit coder, edit estimate) {
         return whole.latest
       }
-    } else if @by_streak[whole.long_streak().bit_width()].code(
-      edit coder,
-      @patch.at(x) == whole.latest,
-    ) {
-      @whole_history.put(whole_key, whole.confirmed())
-      return whole.latest
+    } else {
+      edit estimate = @by_streak[whole.long_streak().bit_width()]
+      if @offers.by_estimate(@patch, x, whole.latest, edit coder, edit estimate) {
+        @whole_history.put(whole_key, whole.confirmed())
+        return whole.latest
+      }
     }
 
     @outlook.revise_core<N, n>(@patch, x)
@@ -169,7 +187,8 @@ inline fn Ranker.code_pixel(
   first = if whole.record != 0 { whole.latest } else { core.latest }
   if not is_foreseen or first != @patch.at(x) { @outlook.revise_color<N, n>(@patch, x, first) }
   stances = (whole.stance_on_latest(), core.stance(first))
-  if not @judge.code(edit coder, @outlook.evidence(x), stances, 0, @patch.at(x) == first) {
+  evidence = @outlook.evidence(x)
+  if not @offers.by_judge(@patch, x, first, edit coder, edit @judge, evidence, stances, 0) {
     return @code_later_rank(edit coder, edit escape, x, first)
   }
 
@@ -187,6 +206,14 @@ simd fn Ranker.code_later_rank(
   x: Place,
   ruled_out: N?,
 ) -> N {
+  proved require if ruled_out is some(first) {
+    @offers.end_with(x, first)
+  } else {
+    @offers.are_before(x)
+  }
+
+  claim @offers.are_before(x + 1)
+
   (whole_key, core_key) = (@outlook.whole_keys[x], @outlook.core_keys[x])
   (whole, core) = (@whole_history.followers(whole_key), @core_history.followers(core_key))
   var candidates = @candidates_at(x, whole, core), class: RankClass = 0
@@ -197,6 +224,10 @@ simd fn Ranker.code_later_rank(
 
   var color = @patch.at(x)
   loop {
+    invariant every offer in @offers.made {
+      offer.0 < x or (offer.0 == x and not candidates.has(offer.1))
+    }
+
     decreases candidates.open
 
     (candidate, turn) = candidates.next() else {
@@ -206,7 +237,8 @@ simd fn Ranker.code_later_rank(
 
     @outlook.revise_color<N, n>(@patch, x, candidate)
     stances = (whole.stance(candidate), core.stance(candidate))
-    if @judge.code(edit coder, @outlook.evidence(x), stances, class, candidate == color) {
+    evidence = @outlook.evidence(x)
+    if @offers.by_judge(@patch, x, candidate, edit coder, edit @judge, evidence, stances, class) {
       // A neighbor that was right moves up a place for this pattern.
       @orders[@outlook.patterns[x]].swap(turn - Int(turn > recalled_count), turn)
       color = candidate
