@@ -3,6 +3,7 @@ import ./arithmetic { Cost, Decoder, Encoder, Paused, lookahead }
 import ./cursor { Cursor }
 import ./grid { Grid }
 import ./model { Model }
+import ./neighborhood { narrow_size, wide_size }
 import ./numbers { Unsigned }
 import ./palette { ColorCount }
 import ./picture { Side }
@@ -35,13 +36,7 @@ pub fn Writer.write(edit self, grid: Grid, is_wide: [Bool]) -> Written {
   columns = regions.count_along(grid.shape.width)
   var costs = List.filled(is_wide.size, Cost(0))
   for band in 0..is_wide.size / columns {
-    @model.code_regions(edit @encoder, is_wide.chunk(band, columns))
-    @encoder.write_off()
-    for _ in 0..min(region_side, grid.shape.height - @next_row) {
-      @model.load_row(grid, edit @cursor)
-      @model.code_row(edit @encoder, edit costs.chunk(band, columns))
-      @next_row += 1
-    }
+    @write_band(grid, is_wide.chunk(band, columns), edit costs.chunk(band, columns))
   }
 
   bytes = if @next_row == grid.shape.height {
@@ -51,6 +46,20 @@ pub fn Writer.write(edit self, grid: Grid, is_wide: [Bool]) -> Written {
   }
 
   Written { bytes, costs }
+}
+
+fn Writer.write_band(edit self, grid: Grid, is_wide: [Bool], edit costs: [Cost]) {
+  // A span is ranked with the wide neighborhood just if its region is marked.
+  claim before model.code_span<N, wide_size>(column: column) { is_wide.get(column) == true }
+  claim before model.code_span<N, narrow_size>(column: column) { is_wide.get(column) == false }
+
+  @model.code_regions(edit @encoder, is_wide)
+  @encoder.write_off()
+  for _ in 0..min(region_side, grid.shape.height - @next_row) {
+    @model.load_row(grid, edit @cursor)
+    @model.code_row(edit @encoder, edit costs)
+    @next_row += 1
+  }
 }
 
 pub type Reader<N: Unsigned> { model: Model<N>, decoder: Paused?, pub readonly rows_read: Size }

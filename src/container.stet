@@ -13,6 +13,7 @@ import ./picture { Form, MaxSample, Shape, Side }
 
 const magic = "FCP"
 const version = 1
+const header_start = magic.size + 1
 const checksum_size = 4
 
 pub table Problem | message: Str {
@@ -27,36 +28,45 @@ pub data Contents { shape: Shape, colors: List<Color>, body: [u8] }
   where 1 <= colors.size <= max_colors
 
 pub fn write(contents: Contents) -> List<u8> {
+  claim if read(result) returns back { back.shape == contents.shape and back.body == contents.body }
+
   Contents { shape, colors, body } = contents
+  header = Header { shape, color_count: colors.size }
   var file = concat([magic, [version]])
-  for field in [Int(shape.form), shape.width, shape.height, shape.max_sample, colors.size] {
-    leb128.put(edit file, u64(field))
+  header.put(edit file)
+  for done, color in colors {
+    invariant file.size == header_start + header.bytes().size + done * shape.color_size()
+    invariant file[header_start..].starts_with(header.bytes())
+
+    file.extend(color.le_bytes()[..shape.color_size()])
   }
 
-  for color in colors { file.extend(color.le_bytes()[..shape.color_size()]) }
   file.extend(body)
   file.put_le32(crc.crc32(0, file))
+  prove file[..file.size - checksum_size][header_start..].starts_with(header.bytes())
   file
 }
 
 pub fn read(file: [u8]) -> Contents fails Problem {
   claim never panics
   claim if succeeds { has_right_checksum(file) }
+  claim every header: Header {
+    end = file.size - checksum_size
+    if succeeds
+        and end >= header_start
+        and file[..end][header_start..].starts_with(header.bytes()) {
+      start = header_start + header.bytes().size + header.color_count * header.shape.color_size()
+      result.shape == header.shape and start <= end and result.body == file[start..end]
+    }
+  }
 
   if not file.starts_with(magic) { fail :not_packed }
   if file.get(magic.size) is some(found) and found != version { fail :other_version }
   if not has_right_checksum(file) { fail :bad_checksum }
 
   checked = file[..file.size - checksum_size]
-  var at = magic.size + 1
-  shape = Shape {
-    form: Form.all.get(read_field(checked, edit at)) else fail :bad_header,
-    width: Side.of(read_field(checked, edit at)) else fail :bad_header,
-    height: Side.of(read_field(checked, edit at)) else fail :bad_header,
-    max_sample: MaxSample.of(read_field(checked, edit at)) else fail :bad_header,
-  }
-
-  color_count = ColorCount.of(read_field(checked, edit at)) else fail :bad_header
+  var at = header_start
+  Header { shape, color_count } = Header.read(checked, edit at)
   color_size = shape.color_size()
   body_start = at + color_count * color_size
   stored = checked.slice(at, body_start) else fail :bad_header
@@ -69,8 +79,50 @@ fn has_right_checksum(file: [u8]) -> Bool {
   end >= 0 and file.load_le32(end) == crc.crc32(0, file[..end])
 }
 
+data Header { shape: Shape, color_count: ColorCount }
+
+spec fn Header.bytes(self) -> [u8] {
+  leb128.encoding(Int(@shape.form))
+    + leb128.encoding(@shape.width)
+    + leb128.encoding(@shape.height)
+    + leb128.encoding(@shape.max_sample)
+    + leb128.encoding(@color_count)
+}
+
+fn Header.put(self, edit file: List<u8>) {
+  claim file == old file + @bytes()
+
+  for field in [Int(@shape.form), @shape.width, @shape.height, @shape.max_sample, @color_count] {
+    leb128.put(edit file, u64(field))
+  }
+}
+
+fn Header.read(bytes: [u8], edit at: Int) -> Header fails Problem {
+  claim if succeeds { 0 <= at <= bytes.size }
+  claim every header: Header {
+    if succeeds and 0 <= old at <= bytes.size and bytes[old at..].starts_with(header.bytes()) {
+      result == header and at == old at + header.bytes().size
+    }
+  }
+
+  shape = Shape {
+    form: Form.all.get(read_field(bytes, edit at)) else fail :bad_header,
+    width: Side.of(read_field(bytes, edit at)) else fail :bad_header,
+    height: Side.of(read_field(bytes, edit at)) else fail :bad_header,
+    max_sample: MaxSample.of(read_field(bytes, edit at)) else fail :bad_header,
+  }
+
+  Header { shape, color_count: ColorCount.of(read_field(bytes, edit at)) else fail :bad_header }
+}
+
 fn read_field(bytes: [u8], edit at: Int) -> Size fails Problem {
   claim if succeeds { 0 <= at <= bytes.size }
+
+  claim every written: Size {
+    if 0 <= old at <= bytes.size and bytes[old at..].starts_with(leb128.encoding(written)) {
+      succeeds and result == written and bytes[old at..] == leb128.encoding(written) + bytes[at..]
+    }
+  }
 
   field = leb128.read(bytes, edit at) else fail :bad_header
   Size.of(field) else fail :bad_header

@@ -41,11 +41,14 @@ pub fn Model.new<N: Unsigned>(width: Side, color_count: ColorCount) -> Model<N> 
 }
 
 // Codes which regions are wide, before the first row that crosses them. A decoder passes none.
-pub fn Model.code_regions(edit self, edit coder: any Coder, is_wide: [Bool]?) {
+pub fn Model.code_regions<N: Unsigned, C: Coder>(edit self, edit coder: C, is_wide: [Bool]?) {
   require is_wide is none or is_wide?.size == @is_wide.size
+  claim not C.is_encoder or is_wide is none or is_wide == @is_wide
 
   var left = false
   for column, edit flag in @is_wide {
+    invariant if C.is_encoder and is_wide is some(known) { @is_wide[..column] == known[..column] }
+
     // Until it's overwritten, the flag is that of the region above.
     context = 2 * Int(left) + Int(flag)
     flag = @wide_flags[context].code(edit coder, is_wide is some(known) and known[column])
@@ -103,6 +106,7 @@ simd fn Model.code_flat_spans<N: Unsigned, C: Coder>(
 ) -> (Size, Bool) {
   require first < @is_wide.size
   claim first <= result.0 <= @is_wide.size
+  claim if result.1 { @is_wide.get(result.0) == false }
   claim if not @is_wide[first] and (old @window).is_flat(first) { result != (first, false) }
 
   flat = @window.before(first)

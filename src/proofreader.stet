@@ -34,6 +34,8 @@ pub fn Proofreader.check_rows(edit self, new_bytes: [u8], grid: Grid, rows: Size
 
 // Checks the rest of the rows, and that the earlier ones were decoded from this very file's bytes.
 pub fn Proofreader.approves(edit self, file: [u8], grid: Grid) -> Bool {
+  claim if result { container.read(file) succeeds }
+
   Contents { shape, colors, body } = container.read(file) catch _ { return false }
   not @has_found_fault
     and shape == grid.shape

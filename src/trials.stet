@@ -9,8 +9,9 @@
 // time, and all three can run at once, with the mixed one a little behind.
 import ./arithmetic { Cost }
 import ./coding { Written }
-
-pub type Coding = narrow | wide | mixed
+import ./grid { Grid }
+import ./numbers { Unsigned }
+import ./plan { Coding, Plan }
 
 // A coding's bytes so far, and how many there were after each of its steps.
 pub data Body { bytes: List<u8> = [], sizes: List<Size> = [] }
@@ -19,20 +20,48 @@ pub data Body { bytes: List<u8> = [], sizes: List<Size> = [] }
 data Progress { body: Body = Body {}, costs: Deque<List<Cost>> = Deque() }
 
 pub type Trials {
-  checkered: List<Bool>,
+  pub readonly plan: Plan,
   has_checkers: Bool,
-  regions_in_step: Size,
   narrow: Progress = Progress {},
   wide: Progress = Progress {},
   mixed: Body = Body {},
-} where regions_in_step > 0
+}
+  claim @has_checkers == @plan.checkered.has(true)
 
-pub fn Trials.new(take checkered: List<Bool>, regions_in_step: Size) -> Trials {
-  has_checkers = checkered.has(true)
-  Trials { checkered, has_checkers, regions_in_step }
+pub fn Trials.new(take plan: Plan) -> Trials {
+  has_checkers = plan.checkered.has(true)
+  Trials { plan, has_checkers }
 }
 
-fn Trials.step_count(self) -> Size { @checkered.size.ceil_div(@regions_in_step) }
+// Whether the bytes and the costs so far are those of the plan's steps, each in its own place.
+pub spec fn Trials.follow_plan<N: Unsigned>(self, grid: Grid) -> Bool {
+  @plan.bytes<N>(grid, :narrow, @steps(:narrow)) == @narrow.body.bytes
+    and @plan.bytes<N>(grid, :mixed, @steps(:mixed)) == @mixed.bytes
+    and @are_waiting<N>(grid, :narrow, @narrow.costs.items())
+    and @are_waiting<N>(grid, :wide, @wide.costs.items())
+}
+
+// Whether these are a trial's costs, for the steps that the mixed coding hasn't taken.
+spec fn Trials.are_waiting<N: Unsigned>(
+  self,
+  grid: Grid,
+  trial: Coding,
+  costs: [List<Cost>],
+) -> Bool {
+  @steps(:mixed) + costs.size == @steps(trial) and every ahead, waiting in costs {
+    @plan.step<N>(grid, trial, @steps(:mixed) + ahead) is some(step)
+      and step.written.costs == waiting
+  }
+}
+
+// Whether a coding has a step left, and all that it needs for it.
+pub spec fn Trials.can_step(self, coding: Coding) -> Bool {
+  @steps(coding) != @plan.step_count() and match coding {
+    :narrow => true
+    :wide => @plan.checkered.has(true)
+    :mixed => @steps(:mixed) < min(@steps(:narrow), @steps(:wide))
+  }
+}
 
 // The wide trial's bytes are never wanted, and aren't kept.
 pub fn Trials.body(self, coding: Coding) -> read Body {
@@ -43,12 +72,14 @@ pub fn Trials.body(self, coding: Coding) -> read Body {
   }
 }
 
-pub fn Trials.has_ended(self, coding: Coding) -> Bool { @body(coding).sizes.size == @step_count() }
+pub fn Trials.steps(self, coding: Coding) -> Size { @body(coding).sizes.size }
+
+pub fn Trials.has_ended(self, coding: Coding) -> Bool { @steps(coding) == @plan.step_count() }
 
 // Which regions are wide in a coding's next step, or none if it can't take one now.
 pub fn Trials.next_step(self, coding: Coding) -> List<Bool>? {
   if @has_ended(coding) { return none }
-  checkered = @checkered.chunk_up_to(@body(coding).sizes.size, @regions_in_step)
+  checkered = @plan.checkered.chunk_up_to(@steps(coding), @plan.regions_in_step)
   match coding {
     :narrow => List.filled(checkered.size, false)
     :wide => if @has_checkers { checkered.list() } else { none }
@@ -96,7 +127,7 @@ pub fn Trials.best(self) -> Coding {
 pub fn Trials.favorite(self) -> Coding {
   done = @mixed.sizes.size
   if done == 0 { return :narrow }
-  left = @step_count() - done
+  left = @plan.step_count() - done
   gain_in_step = (@lead_after(done) - @lead_after(done / 2)) / (done - done / 2)
   if @lead_after(done) + left * gain_in_step > 0 { :mixed } else { :narrow }
 }

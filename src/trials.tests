@@ -1,13 +1,11 @@
 import ./coding { Writer }
 import ./drawings { dithered, drawn }
-import ./grid { Grid }
-import ./regions
 
 data Run { trials: Trials, is_wide: List<Bool>, costs: [List<Cost>; 3] }
 
 // Runs each coding to its end, a band at a time.
 fn run(grid: Grid) -> Run {
-  var trials = Trials.new(regions.find_checkered<u8>(grid), regions.count_along(grid.shape.width))
+  var trials = Trials.new(Plan.of<u8>(grid, 1))
   var is_wide = List<Bool>(), costs = [List<Cost>(); 3]
   for each_coding in Coding.all {
     var writer = Writer.new<u8>(grid)
@@ -41,7 +39,7 @@ test "in a picture that's half dithered, only that half goes wide, and the file 
 
 test "a plain checkerboard is checkered, but the narrow neighborhood already does as well" {
   trials = run(drawn(32, 32, (x, y) => (x + y) % 2)).trials
-  expect trials.checkered == [true; 4] and trials.best() == :narrow
+  expect trials.plan.checkered == [true; 4] and trials.best() == :narrow
 }
 
 test "a picture with no checkers stays narrow, and is only encoded once" {
@@ -50,7 +48,7 @@ test "a picture with no checkers stays narrow, and is only encoded once" {
 }
 
 test "the mixed coding waits for both trials" {
-  var trials = Trials.new([true, true], 1)
+  var trials = Trials.new(Plan { checkered: [true, true], regions_in_step: 1 })
   trials.add_step(:narrow, Written { bytes: [], costs: [5] })
   trials.add_step(:narrow, Written { bytes: [], costs: [3] })
   expect trials.next_step(:mixed) is none
