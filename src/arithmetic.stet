@@ -2,12 +2,13 @@
 //
 // Each bit narrows the interval to the part that stands for it. Whenever both ends have the same
 // top byte, that byte is settled, and is shifted out.
+part proofs/arithmetic
 
 // The chance that a bit is true, in 65,536ths. Even 0 leaves a true bit some room.
 pub type Chance = u16
 
 // The model is written once, against this trait, so packing and unpacking can't drift apart.
-pub trait Coder {
+pub trait Coder: Copy {
   const is_encoder: Bool
 
   // An encoder writes `bit` and returns it. A decoder ignores `bit`, and returns the one it reads.
@@ -15,6 +16,9 @@ pub trait Coder {
 
   // An encoder adds what its bits have cost since the last charge to one of the accounts.
   charge(edit self, edit accounts: [Cost], account: Size)
+
+  // How many bytes of its input a decoder has yet to look at. It's negative once that has run out.
+  bytes_unseen(self) -> Int
 }
 
 // Both ends are inclusive.
@@ -76,6 +80,8 @@ pub Encoder is Coder {
     accounts[account] += i32(cost - @charged)
     @charged = cost
   }
+
+  inline fn bytes_unseen(self) -> Int { 0 }
 }
 
 // Costs are in 256ths of a bit. A region has 256 pixels, and each takes at most 51 coded bits of
@@ -115,7 +121,7 @@ pub fn Encoder.finish(take self) -> List<u8> {
 // A decoder holds four bytes at a time, so it ends this far past its input's last byte.
 pub const lookahead = 3
 
-pub type Decoder { interval: Interval, value: u32, input: [u8], position: Int }
+pub type Decoder { interval: Interval, value: u32, input: [u8], pub readonly position: Int }
   where interval.low < interval.high, 0 <= position <= input.size + lookahead + 1
 
 pub fn Decoder.new(input: [u8]) -> Decoder {
@@ -128,13 +134,17 @@ pub Decoder is Coder {
   is_encoder = false
 
   inline fn code(edit self, chance: Chance, _bit: Bool) -> Bool {
+    claim @position >= old @position, @input == old @input
+    claim (old self).leads_to(chance, result, self)
     claim never panics
     claim terminates
 
     split = @interval.split(chance)
     bit = @value <= split
     @interval.narrow(split, bit)
+    spec goal = refilled(@interval, @value, @input, @position)
     while @interval.is_top_byte_settled() {
+      invariant refilled(@interval, @value, @input, @position) == goal
       decreases @interval.shared_bits()
 
       _ = @interval.shift()
@@ -148,6 +158,8 @@ pub Decoder is Coder {
   }
 
   inline fn charge(edit self, edit _accounts: [Cost], _account: Size) {}
+
+  inline fn bytes_unseen(self) -> Int { @input.size - @position }
 }
 
 // This is 0 once all the encoder's bits have been read, and negative if the input was too short.

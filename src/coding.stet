@@ -1,4 +1,6 @@
 // Runs the model over a picture, in either direction. Both can stop partway and go on later.
+part proofs/coding
+
 import ./arithmetic { Cost, Decoder, Encoder, Paused, lookahead }
 import ./cursor { Cursor }
 import ./grid { Grid }
@@ -70,35 +72,37 @@ pub fn Reader.new<N: Unsigned>(width: Side, color_count: ColorCount) -> Reader<N
   Reader { model: Model.new(width, color_count), decoder: none, rows_read: 0 }
 }
 
-// Whether the body is long enough to be the one that has been read so far.
-pub spec fn Reader.can_resume(self, body: [u8]) -> Bool {
-  if @decoder is some(paused) { paused.position <= body.size + lookahead + 1 } else { true }
+// How many of the body's bytes it has looked at, counting any that it made up past the end.
+pub fn Reader.bytes_seen(self) -> Int { @decoder?.position else 0 }
+
+// This is 0 after a sound body's last row, and negative if the body has run out.
+pub fn Reader.bytes_left(self, body: [u8]) -> Int { body.size + lookahead - @bytes_seen() }
+
+// The palette numbers of the last row that was read.
+pub fn Reader.row(self) -> [N] { @model.row() }
+
+// Decodes one more row. The body may grow between calls.
+pub inline fn Reader.read_row(edit self, body: [u8]) {
+  claim @bytes_left(body) >= -1, @rows_read == old @rows_read + 1
+  claim @bytes_seen() >= (old self).bytes_seen()
+
+  var decoder = @decoder_on(body), no_costs = List<Cost>()
+  if @rows_read % region_side == 0 { @model.code_regions(edit decoder, none) }
+  @model.start_row()
+  @model.code_row(edit decoder, edit no_costs)
+  @rows_read += 1
+  @decoder = decoder.paused()
 }
 
-// Decodes more rows, and hands over each one's palette numbers. Returns how many of the body's
-// bytes are left, which is 0 after a sound body's last row. If the body runs out, this stops, and
-// returns a negative number. The body may grow between calls.
-pub fn Reader.read<N: Unsigned, E>(
-  edit self,
-  body: [u8],
-  rows: Size,
-  on_row: fn([N]) fails E,
-) -> Int fails E {
-  claim if succeeds {
-    @can_resume(body) and min(rows, 1) <= @rows_read - old @rows_read <= rows
-  }
+inline fn Reader.decoder_on(self, body: [u8]) -> Decoder {
+  from body
 
-  var decoder = if @decoder is some(paused) { paused.resume(body) } else { Decoder.new(body) }
-  var no_costs = List<Cost>()
-  for _ in 0..rows {
-    if @rows_read % region_side == 0 { @model.code_regions(edit decoder, none) }
-    @model.start_row()
-    @model.code_row(edit decoder, edit no_costs)
-    @rows_read += 1
-    if decoder.bytes_left() < 0 { break }
-    on_row(@model.row())
-  }
+  if @decoder is some(paused) { paused.resume(body) } else { Decoder.new(body) }
+}
 
-  @decoder = decoder.paused()
-  decoder.bytes_left()
+// Only proofs call this. To them, an optional result is none if the call doesn't return.
+pub fn Reader.after_row(self, body: [u8]) -> Reader<N>? {
+  var reader = copy self
+  reader.read_row(body)
+  reader
 }

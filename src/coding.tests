@@ -35,16 +35,14 @@ fn size_of(grid: Grid, is_wide: Bool = false) -> Size {
 fn expect_round_trip(grid: Grid, is_wide: [Bool]) {
   body = encode(grid, is_wide).body
   expected = numbers_of(grid)
-  var reader = Reader.new<u8>(grid.shape.width, grid.colors.size), bytes_left = 0
+  var reader = Reader.new<u8>(grid.shape.width, grid.colors.size)
   for y in 0..grid.shape.height {
-    bytes_left = reader.read(body, 1, row => {
-      expect row.map(number => u32(number)) == expected.chunk(y, grid.shape.width)
-    })
-
+    reader.read_row(body)
+    expect reader.row().map(number => u32(number)) == expected.chunk(y, grid.shape.width)
     expect reader.model.is_wide == is_wide.chunk(y / 16, regions.count_along(grid.shape.width))
   }
 
-  expect bytes_left == 0
+  expect reader.bytes_left(body) == 0
 }
 
 test "rows come back as they were, whichever regions are wide" (

@@ -1,5 +1,7 @@
 // Codes a color that wasn't among a pixel's candidates, by its place in the palette.
-import ./arithmetic { Coder }
+part proofs/escape
+
+import ./arithmetic { Coder, Decoder, agree }
 import ./estimate { Estimate }
 import ./numbers { Unsigned }
 import ./palette { ColorCount }
@@ -28,6 +30,8 @@ pub fn Escape.new<N: Unsigned>(color_count: ColorCount) -> Escape<N> {
 
 // A damaged file can make this return a number that's outside the palette.
 pub fn Escape.code(edit self, edit coder: any Coder, color: N) -> N {
+  claim coder.bytes_unseen() <= (old self).mark(old coder, color)
+
   if @colors_seen < @color_count and @is_new.code(edit coder, color.widened() == @colors_seen) {
     @colors_seen += 1
     return N.narrowed(u32(@colors_seen - 1))

@@ -1,5 +1,7 @@
 // Codes a picture's palette numbers row by row, learning as it goes.
-import ./arithmetic { Coder, Cost }
+part proofs/model
+
+import ./arithmetic { Coder, Cost, Decoder, agree, are_comparable }
 import ./escape { Escape }
 import ./estimate { Estimate }
 import ./cursor { Cursor }
@@ -43,6 +45,7 @@ pub fn Model.new<N: Unsigned>(width: Side, color_count: ColorCount) -> Model<N> 
 // Codes which regions are wide, before the first row that crosses them. A decoder passes none.
 pub fn Model.code_regions<N: Unsigned, C: Coder>(edit self, edit coder: C, is_wide: [Bool]?) {
   require is_wide is none or is_wide?.size == @is_wide.size
+  claim coder.bytes_unseen() <= (old coder).bytes_unseen()
   claim not C.is_encoder or is_wide is none or is_wide == @is_wide
 
   var left = false
@@ -69,6 +72,7 @@ pub fn Model.row(self) -> [N] { @window.row() }
 
 // Codes the current row. An encoder adds what each span costs to its column in `costs`.
 pub simd fn Model.code_row(edit self, edit coder: any Coder, edit costs: [Cost]) {
+  claim coder.bytes_unseen() <= (old coder).bytes_unseen()
   claim terminates
 
   var column: Size = 0
@@ -105,6 +109,7 @@ simd fn Model.code_flat_spans<N: Unsigned, C: Coder>(
   edit costs: [Cost],
 ) -> (Size, Bool) {
   require first < @is_wide.size
+  claim coder.bytes_unseen() <= (old self).mark(old coder, (first, old costs))
   claim first <= result.0 <= @is_wide.size
   claim if result.1 { @is_wide.get(result.0) == false }
   claim if not @is_wide[first] and (old @window).is_flat(first) { result != (first, false) }
@@ -130,6 +135,9 @@ inline fn code_span<N: Unsigned, n, C: Coder>(
   edit escape: Escape<N>,
   column: Size,
 ) {
+  claim coder.bytes_unseen()
+    <= span_mark(old ranker, old coder, (old window, old guesses, old escape, column))
+
   size = window.span_size(column)
   window.cut(column, n, edit ranker.patch)
   is_busy = ranker.patch.is_busy(size)

@@ -84,8 +84,6 @@ pub inline fn Patch.neighbors_after(self, size: Size, x: Place, others: [N; 4]) 
 
 // Works out the half of each pixel's pattern that only depends on the rows above.
 pub inline fn Patch.compare_above(edit self, size: Size) {
-  claim if size == narrow_size { @knows_flat_runs() }
-
   var found = [u8(0); region_side]
   for x in 0..region_side {
     found[x] = flag(@nw(x) == @ne(x), 16)
@@ -98,12 +96,6 @@ pub inline fn Patch.compare_above(edit self, size: Size) {
 
   @patterns_above = found
   @flat_above = if size == narrow_size { masks.bitmask_x16(x => found[x] == 0xf0) } else { 0 }
-}
-
-pub spec fn Patch.knows_flat_runs(self) -> Bool {
-  every x in 0..region_side {
-    (@patterns_above[x] == 0xf0) == ((@flat_above >> x) & 1 == 1)
-  }
 }
 
 // Each bit says whether one pair of neighbors is equal.
@@ -139,12 +131,12 @@ inline fn flag(is_set: Bool, bit: u8) -> u8 {
 
 // Whether a pixel's narrow neighborhood has only one color.
 pub inline fn Patch.is_flat(self, x: Place) -> Bool {
-  @patterns_above[x] == 0xf0 and @w(x) == @n(x) and @w(x) == @ww(x)
+  (@flat_above >> x) & 1 == 1 and @w(x) == @n(x) and @w(x) == @ww(x)
 }
 
 // How many pixels in a row, from this one on, are flat above.
 pub inline fn Patch.flat_run(self, x: Place) -> Size {
-  claim if @knows_flat_runs() and @is_flat(x) { result > 0 }
+  claim if @is_flat(x) { result > 0 }
 
   (~(u32(@flat_above) >> x)).trailing_zeros()
 }

@@ -11,21 +11,24 @@ import ./numbers { Unsigned }
 
 // What the pixels of one span have been offered so far.
 pub type Offers<N: Unsigned> { pub readonly made: ProofOnly<List<(Place, N)>> }
-  // No color appears twice in a pixel's candidate list.
-  claim every later in 0..@made.size {
+
+// Whether no color appears twice in any pixel's candidate list.
+pub spec fn Offers.are_distinct(self) -> Bool {
+  every later in 0..@made.size {
     every earlier in 0..later { @made[earlier] != @made[later] }
   }
+}
 
 pub inline fn Offers.new<N: Unsigned>() -> Offers<N> { Offers { made: proof_only([]) } }
 
-// Whether nothing has been offered to this pixel, or to any after it.
+// Whether they're distinct, and this pixel and those after it have had none.
 pub spec fn Offers.are_before(self, x: Int) -> Bool {
-  every offer in @made { offer.0 < x }
+  @are_distinct() and every offer in @made { offer.0 < x }
 }
 
-// Whether this pixel has been offered no color but this one, and those after it have had nothing.
-pub spec fn Offers.end_with(self, x: Int, color: N) -> Bool {
-  every offer in @made { offer.0 < x or (offer.0 == x and offer.1 == color) }
+// The same, except that this pixel may have been offered this color.
+pub spec fn Offers.end_with(self, x: Int, color: N?) -> Bool {
+  @are_distinct() and every offer in @made { offer.0 < x or (offer.0 == x and offer.1 == color) }
 }
 
 pub inline fn Offers.by_estimate(
@@ -36,7 +39,6 @@ pub inline fn Offers.by_estimate(
   edit coder: any Coder,
   edit estimate: Estimate,
 ) -> Bool {
-  proved require not @made.has((x, candidate))
   claim @made == old @made + [(x, candidate)]
 
   @made = proof_only(@made + [(x, candidate)])
@@ -54,7 +56,6 @@ pub inline fn Offers.by_judge(
   stances: (Stance, Stance),
   class: RankClass,
 ) -> Bool {
-  proved require not @made.has((x, candidate))
   claim @made == old @made + [(x, candidate)]
 
   @made = proof_only(@made + [(x, candidate)])

@@ -45,8 +45,6 @@ pub fn Proofreader.approves(edit self, file: [u8], grid: Grid) -> Bool {
     and grid.paints_back<N>(colors)
 }
 
-data Mismatch {}
-
 // Returns how many of the body's bytes are left, or none if a row is wrong.
 fn compare<N: Unsigned>(
   edit reader: Reader<N>,
@@ -56,10 +54,11 @@ fn compare<N: Unsigned>(
   rows: Size,
 ) -> Int? {
   var numbers = List.filled(grid.shape.width + block_size, N.narrowed(0))
-  reader.read(body, rows, row => {
-    expected.read(grid, row.size, edit numbers)
-    if row != numbers[..grid.shape.width] { fail Mismatch {} }
-  }) catch _ {
-    return none
+  for _ in 0..rows {
+    reader.read_row(body)
+    expected.read(grid, grid.shape.width, edit numbers)
+    if reader.row() != numbers[..grid.shape.width] { return none }
   }
+
+  reader.bytes_left(body)
 }

@@ -2,7 +2,9 @@
 //
 // A rank is coded in unary: each candidate in turn gets a bit that says whether it's the one.
 // Nearly every pixel has its first candidate, so that one is found without building the list.
-import ./arithmetic { Coder }
+part proofs/ranker
+
+import ./arithmetic { Coder, Decoder, agree, are_comparable }
 import ./candidates { Candidates, Turn, capacity }
 import ./escape { Escape }
 import ./estimate { Estimate }
@@ -66,7 +68,9 @@ pub simd fn Ranker.code_span(
   size: SpanSize,
   looks_ahead: Bool,
 ) {
-  proved require n != narrow_size or @patch.knows_flat_runs()
+  // No color appears twice in a pixel's candidate list.
+  claim @offers.are_distinct()
+  claim coder.bytes_unseen() <= (old self).mark(old coder, (old escape, size, looks_ahead))
   claim terminates
 
   // All of a span's bits, apart from an escaped color's, are offers on one record.
@@ -76,30 +80,59 @@ pub simd fn Ranker.code_span(
 
   @offers = Offers.new()
   if looks_ahead { @look_ahead() } else if n != narrow_size { @outlook.start_wide(@patch) }
+  @code_pixels(edit coder, edit escape, size, if looks_ahead { 0 } else { region_side })
+}
 
-  // The outlook holds for a pixel if all the pixels within its reach were as expected.
-  var foreseen_from = if looks_ahead { 0 } else { region_side }, x: SpanSize = 0
+// The outlook holds for a pixel if all the pixels within its reach were as expected.
+inline fn Ranker.code_pixels(
+  edit self,
+  edit coder: any Coder,
+  edit escape: Escape<N>,
+  size: SpanSize,
+  first_foreseen: Int,
+) {
+  spec outcome = (old self).pixels_from(old coder, old escape, 0, size, first_foreseen)
+  claim outcome == some((coder, (self, escape)))
+  claim if (old @offers).are_before(0) { @offers.are_distinct() }
+
+  var foreseen_from = first_foreseen, x: SpanSize = 0
   while x < size {
-    invariant n != narrow_size or @patch.knows_flat_runs()
-    invariant @offers.are_before(x)
+    invariant if (old @offers).are_before(0) { @offers.are_before(x) }
+    invariant @pixels_from(coder, escape, x, size, foreseen_from) == outcome
     decreases size - x
 
-    if n == narrow_size and @patch.is_flat(x) {
-      (flat, end) = (@patch.n(x), min(x + @patch.flat_run(x), size))
-      x = @code_flat_run(edit coder, flat, x, end, edit foreseen_from)
-      if x >= end { continue }
-      @outlook.revise_whole<N, n>(@patch, x)
-      @outlook.revise_core<N, n>(@patch, x)
-      @settle(x, @code_later_rank(edit coder, edit escape, x, flat), edit foreseen_from)
-      x += 1
-      continue
-    }
-
-    is_foreseen = x >= foreseen_from
-    if not is_foreseen { @outlook.revise_whole<N, n>(@patch, x) }
-    @settle(x, @code_pixel(edit coder, edit escape, x, is_foreseen), edit foreseen_from)
-    x += 1
+    x = @code_from(edit coder, edit escape, x, size, edit foreseen_from)
   }
+}
+
+// Codes one pixel, or a flat run and the pixel that breaks it. Returns where to go on from.
+inline fn Ranker.code_from(
+  edit self,
+  edit coder: any Coder,
+  edit escape: Escape<N>,
+  from: Place,
+  size: SpanSize,
+  edit foreseen_from: Int,
+) -> SpanSize {
+  claim if from < size { result > from }
+  claim coder.bytes_unseen()
+    <= (old self).mark(old coder, (old escape, from, size, old foreseen_from))
+  claim if (old @offers).are_before(from) { @offers.are_before(result) }
+
+  if n == narrow_size and @patch.is_flat(from) {
+    (flat, end) = (@patch.n(from), min(from + @patch.flat_run(from), size))
+    x = @code_flat_run(edit coder, flat, from, end, edit foreseen_from)
+    if x >= end { return x }
+    @outlook.revise_whole<N, n>(@patch, x)
+    @outlook.revise_core<N, n>(@patch, x)
+    @settle(x, @code_later_rank(edit coder, edit escape, x, flat), edit foreseen_from)
+    return x + 1
+  }
+
+  is_foreseen = from >= foreseen_from
+  if not is_foreseen { @outlook.revise_whole<N, n>(@patch, from) }
+  @settle(from, @code_pixel(edit coder, edit escape, from, is_foreseen), edit foreseen_from)
+  from + 1
 }
 
 // Works out the outlook, and starts to fetch what the span will look up.
@@ -131,13 +164,15 @@ inline fn Ranker.code_flat_run(
   to: SpanSize,
   edit foreseen_from: Int,
 ) -> SpanSize {
-  proved require @offers.are_before(from)
+  claim coder.bytes_unseen() <= (old self).mark(old coder, (flat, from, to, old foreseen_from))
   claim result >= from
-  claim if result < to { @offers.end_with(result, flat) } else { @offers.are_before(result) }
+  claim if (old @offers).are_before(from) {
+    if result < to { @offers.end_with(result, flat) } else { @offers.are_before(result) }
+  }
 
   var estimate = @flat_pixels[flat_class(flat)], x: SpanSize = from
   while x < to and @offers.by_estimate(@patch, x, flat, edit coder, edit estimate) {
-    invariant @offers.are_before(x)
+    invariant if (old @offers).are_before(from) { @offers.are_before(x) }
 
     @settle(x, flat, edit foreseen_from)
     x += 1
@@ -155,8 +190,8 @@ inline fn Ranker.code_pixel(
   x: Place,
   is_foreseen: Bool,
 ) -> N {
-  proved require @offers.are_before(x)
-  claim @offers.are_before(x + 1)
+  claim coder.bytes_unseen() <= (old self).mark(old coder, (old escape, x, is_foreseen))
+  claim if (old @offers).are_before(x) { @offers.are_before(x + 1) }
 
   whole_key = @outlook.whole_keys[x]
   whole = @whole_history.followers(whole_key)
@@ -206,34 +241,46 @@ simd fn Ranker.code_later_rank(
   x: Place,
   ruled_out: N?,
 ) -> N {
-  proved require if ruled_out is some(first) {
-    @offers.end_with(x, first)
-  } else {
-    @offers.are_before(x)
-  }
-
-  claim @offers.are_before(x + 1)
+  claim coder.bytes_unseen() <= (old self).mark(old coder, (old escape, x, ruled_out))
+  claim if (old @offers).end_with(x, ruled_out) { @offers.are_before(x + 1) }
 
   (whole_key, core_key) = (@outlook.whole_keys[x], @outlook.core_keys[x])
   (whole, core) = (@whole_history.followers(whole_key), @core_history.followers(core_key))
-  var candidates = @candidates_at(x, whole, core), class: RankClass = 0
+  all = @candidates_at(x, whole, core)
+  color = @offer_candidates(edit coder, x, all, whole, core, ruled_out)
+    else escape.code(edit coder, @patch.at(x))
+  @whole_history.put(whole_key, whole.after(color))
+  @core_history.put(core_key, core.after(color))
+  color
+}
+
+// Offers the candidates in turn, and returns the one that's right.
+inline fn Ranker.offer_candidates(
+  edit self,
+  edit coder: any Coder,
+  x: Place,
+  all: Candidates<N>,
+  whole: Followers<N>,
+  core: Followers<N>,
+  ruled_out: N?,
+) -> N? {
+  claim coder.bytes_unseen() <= (old self).mark(old coder, (x, all, whole, core, ruled_out))
+  claim if (old @offers).end_with(x, ruled_out) { @offers.are_before(x + 1) }
+
+  var candidates = copy all, class: RankClass = 0
   if ruled_out is some(first) {
     candidates.strike(first)
     class = 1
   }
 
-  var color = @patch.at(x)
-  loop {
-    invariant every offer in @offers.made {
-      offer.0 < x or (offer.0 == x and not candidates.has(offer.1))
+  var found: N? = none
+  while found is none and candidates.next() is some((candidate, turn)) {
+    invariant if (old @offers).end_with(x, ruled_out) {
+      @offers.are_before(x + 1)
+        and every offer in @offers.made { offer.0 < x or not candidates.has(offer.1) }
     }
 
     decreases candidates.open
-
-    (candidate, turn) = candidates.next() else {
-      color = escape.code(edit coder, color)
-      break
-    }
 
     @outlook.revise_color<N, n>(@patch, x, candidate)
     stances = (whole.stance(candidate), core.stance(candidate))
@@ -241,16 +288,13 @@ simd fn Ranker.code_later_rank(
     if @offers.by_judge(@patch, x, candidate, edit coder, edit @judge, evidence, stances, class) {
       // A neighbor that was right moves up a place for this pattern.
       @orders[@outlook.patterns[x]].swap(turn - Int(turn > recalled_count), turn)
-      color = candidate
-      break
+      found = candidate
     }
 
     class = min(class + 1, last_rank_class)
   }
 
-  @whole_history.put(whole_key, whole.after(color))
-  @core_history.put(core_key, core.after(color))
-  color
+  found
 }
 
 // What followed this very neighborhood comes first, then what followed its core, and then the

@@ -80,15 +80,21 @@ type Batch<N: Unsigned> {
 }
 
 fn Batch.decode(edit self, edit reader: Reader<N>, contents: Contents, pixels: Size) {
-  proved require reader.rows_read <= contents.shape.height, reader.can_resume(contents.body)
-  claim reader.rows_read <= contents.shape.height, reader.can_resume(contents.body)
+  proved require reader.rows_read <= contents.shape.height, reader.bytes_left(contents.body) >= -1
+  claim reader.rows_read <= contents.shape.height, reader.bytes_left(contents.body) >= -1
   claim reader.rows_read >= min(old reader.rows_read + 1, contents.shape.height)
 
   rows_left = contents.shape.height - reader.rows_read
   rows = min(rows_for(pixels, contents), rows_left)
   @numbers.clear()
   @numbers.reserve(rows * contents.shape.width)
-  bytes_left = reader.read(contents.body, rows, row => @numbers.extend(row))
+  for _ in 0..rows {
+    reader.read_row(contents.body)
+    if reader.bytes_left(contents.body) < 0 { break }
+    @numbers.extend(reader.row())
+  }
+
+  bytes_left = reader.bytes_left(contents.body)
   @is_damaged = bytes_left < 0 or (rows == rows_left and bytes_left > 0)
 }
 
