@@ -13,7 +13,7 @@ import ./regions { region_side }
 import ./trials { Trials }
 
 // A proof can't see into `work_through`, so the claims about this are on `in_any_order`.
-pub fn on_all_cores<N: Unsigned>(grid: Grid, pixels_in_step: Size) -> Workshop<N> {
+pub fn on_all_cores<N: Unsigned>(grid: Frozen<Grid>, pixels_in_step: Size) -> Workshop<N> {
   parallel.work_through(
     Workshop.new<N>(grid, pixels_in_step),
     at_once: Coding.all.size + 1,
@@ -26,7 +26,11 @@ pub fn on_all_cores<N: Unsigned>(grid: Grid, pixels_in_step: Size) -> Workshop<N
 // Makes the calls that `work_through` could make, on one core. A choice that's the position of a
 // job under way finishes that job, and any other starts one. When they run out, the jobs go in
 // turn.
-pub fn in_any_order<N: Unsigned>(grid: Grid, pixels_in_step: Size, choices: [u8]) -> Workshop<N> {
+pub fn in_any_order<N: Unsigned>(
+  grid: Frozen<Grid>,
+  pixels_in_step: Size,
+  choices: [u8],
+) -> Workshop<N> {
   claim Plan.of<N>(grid, pixels_in_step).has_body<N>(grid, result.body())
 
   var workshop = Workshop.new<N>(grid, pixels_in_step), under_way = List<Job<N>>()
@@ -189,7 +193,7 @@ fn Workshop.next_check(edit self) -> Job<N>? {
   :check(@proofreader.take(), new_bytes)
 }
 
-fn run<N: Unsigned>(take job: Job<N>, grid: Grid, pixels_in_step: Size) -> Outcome<N> {
+fn run<N: Unsigned>(take job: Job<N>, grid: Frozen<Grid>, pixels_in_step: Size) -> Outcome<N> {
   claim result.coding() == job.coding()
   claim every trials: Trials {
     if job.is_due(trials, grid) { result.is_due(trials, grid) }
@@ -204,7 +208,7 @@ fn run<N: Unsigned>(take job: Job<N>, grid: Grid, pixels_in_step: Size) -> Outco
     :check(started, new_bytes) => {
       var reader = started else Proofreader.new<N>(grid)
       rows = region_side * regions.bands_for(pixels_in_step, grid.shape.width)
-      reader.check_rows(new_bytes, grid, rows)
+      reader.check_rows(new_bytes, rows)
       :checked(reader)
     }
   }

@@ -5,20 +5,19 @@ import ./packer
 import ./plain
 
 fn expect_approval(take reader: Proofreader<u8>, body: [u8], grid: Grid) {
-  var rest = reader
-  expect rest.approves(
+  expect reader.approves(
     container.write(Contents { shape: grid.shape, colors: grid.colors, body }),
     grid,
   )
 }
 
 // The narrow coding leads in the checkerboard, and may be overtaken in the dither below it.
-fn board_then_dither(dither_from: Int, seed: u64) -> Grid {
+fn board_then_dither(dither_from: Int, seed: u64) -> Frozen<Grid> {
   var rng = random.new(seed)
-  drawn(20, 90, (x, y) => {
+  Frozen.of(drawn(20, 90, (x, y) => {
     if rng.below(150) == 0 { return rng.below(4) }
     if y < dither_from { (x + y) % 2 } else { dithered(x, y, 1 + (x + y) / 6) }
-  })
+  }))
 }
 
 test "the body is the plain version's, whatever the size of a step" (dither_from: u8, seed: u64) {
