@@ -78,13 +78,15 @@ pub fn Reader.bytes_seen(self) -> Int { @decoder?.position else 0 }
 // This is 0 after a sound body's last row, and negative if the body has run out.
 pub fn Reader.bytes_left(self, body: [u8]) -> Int { body.size + lookahead - @bytes_seen() }
 
+pub spec fn Reader.width(self) -> Int { @row().size }
+
 // The palette numbers of the last row that was read.
 pub fn Reader.row(self) -> [N] { @model.row() }
 
 // Decodes one more row. The body may grow between calls.
 pub inline fn Reader.read_row(edit self, body: [u8]) {
   claim @bytes_left(body) >= -1, @rows_read == old @rows_read + 1
-  claim @bytes_seen() >= (old self).bytes_seen()
+  claim @bytes_seen() >= (old self).bytes_seen(), @width() == (old self).width()
 
   var decoder = @decoder_on(body), no_costs = List<Cost>()
   if @rows_read % region_side == 0 { @model.code_regions(edit decoder, none) }
