@@ -11,6 +11,22 @@ import ./netpbm
 import ./packer
 import ./unpacker
 
+// A file is only written by a call that saves all of it or nothing.
+claim never uses files except [
+  files.read,
+  io.save_or_print,
+  file_changes.save_by_writer,
+  file_changes.Writer.add,
+]
+
+// Nothing is written until the output is known not to be the input.
+claim before io.save_or_print(path) { is_not_the_input(path) }
+claim before file_changes.save_by_writer(path) { is_not_the_input(path) }
+
+spec fn is_not_the_input(path: Path?) -> Bool {
+  any check_distinct(_, output) returned _ { output.path() == path }
+}
+
 // Packs diagrams and pixel art without loss. Write - for standard input or output.
 data Options { command: Command }
 
@@ -24,6 +40,12 @@ Options is cli.Cli { command as "COMMAND" }
 type Failure = bad_input(Text) | cannot_start(Text) | write_failed(Text)
 
 fn pack(input: cli.FileOrDash, output: cli.FileOrDash) {
+  claim before packer.pack(packed_grid) {
+    any loading.load(_) returned loaded { loaded == packed_grid }
+  }
+
+  claim before io.save_or_print(_) { packer.pack returned _ }
+
   check_distinct(input, output)
   grid = loading.load(input.path()) catch e {
     fail match e {
@@ -37,6 +59,11 @@ fn pack(input: cli.FileOrDash, output: cli.FileOrDash) {
 }
 
 fn unpack(input: cli.FileOrDash, output: cli.FileOrDash) {
+  // Nothing is written unless the checksum was right.
+  claim before write_picture(written) {
+    any container.read(_) returned found { found == written }
+  }
+
   check_distinct(input, output)
   file = read_input(input)
   contents = container.read(file) catch problem { fail bad_input(input, problem.message) }

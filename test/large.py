@@ -1,5 +1,6 @@
 #!/usr/bin/env python3
 """Runs large and extreme pictures through the built program, $PROGRAM."""
+import concurrent.futures
 import os
 import pathlib
 import random
@@ -37,6 +38,7 @@ def check(name, picture, max_size):
     size = len(packed.stdout)
     print(f"{name}: {len(picture)} to {size} bytes, {pack_time:.2f} s, and {unpack_time:.2f} s back")
     assert size <= max_size, f"{name} should pack into {max_size} bytes"
+    return packed.stdout
 
 
 def chart(side):
@@ -55,7 +57,32 @@ def chart(side):
     return header.encode() + b"".join(rows)
 
 
+def patchwork(side):
+    """Dither, checkers and speckles, so that some checkered regions win their trials and some lose."""
+    rng = random.Random(3)
+    kinds = [rng.randrange(3) for _ in range(97)]
+
+    def shade(x, y):
+        if rng.random() < 0.004:
+            return rng.randrange(6)
+        kind = kinds[(x // 40 + 31 * (y // 56)) % 97]
+        dither = ((x + y) // 9 % 80 + BAYER[y % 4 * 4 + x % 4]) // 16
+        return (dither, (x + y) % 2, x // 50 % 3)[kind]
+
+    pixels = bytes(shade(x, y) for y in range(side) for x in range(side))
+    return b"P5\n%d %d\n255\n" % (side, side) + pixels
+
+
 check("a chart of 4096x4096", chart(4096), 3_000)
+
+# Only the built program runs its jobs on real threads, where no proof follows them. Several runs at
+# once vary their order. The checksum is that of the file from before the tuning, which had no jobs.
+picture = patchwork(1000)
+packed = check("a patchwork", picture, 20_000)
+assert packed[-4:].hex() == "1aca3f8c", packed[-4:].hex()
+with concurrent.futures.ThreadPoolExecutor(4) as pool:
+    for again, _ in pool.map(lambda _: run("pack", picture), range(16)):
+        assert again.stdout == packed, "the order of the jobs changed the file"
 
 stripes = (b"\0" * 1000 + b"\1" * 24) * (MAX_SIDE // 1024)
 check("the widest picture", b"P5\n%d 1\n255\n" % MAX_SIDE + stripes, 50_000)
