@@ -9,12 +9,16 @@
 - **May the format change for the sake of speed?** Taken as no, so a picture packs to the same bytes
   as it did before tuning. Each pixel depends on all those before it, so decoding takes one core. A
   version with independent strips could use them all, but its files would be larger.
+- **Is a flat span's bit part of a pixel's candidate list?** Taken as no. One bit asks whether up to
+  16 pixels all have the color around them. If not, each pixel's own list starts afresh, and may
+  begin with that color. Counting that bit would change the format.
 
 ## Rules that must always hold
 1. Every pixel comes back exactly, including the color hidden under full transparency.
 2. No color appears twice in a pixel's candidate list.
 3. A region uses the wider neighborhood only when its trial cost is lower.
-4. A damaged file is refused. It doesn't crash the command or come back as a different picture.
+4. A damaged file is refused. It doesn't crash or hang the command, or come back as a different
+   picture.
 5. A run that fails never costs me a file: the input stays, and the output is whole or untouched.
 
 ## Other rules that a user would notice

@@ -2,6 +2,8 @@
 //
 // A rank is coded in unary: each candidate in turn gets a bit that says whether it's the one.
 // Nearly every pixel has its first candidate, so that one is found without building the list.
+//
+// src/proofs/arithmetic.stet says what the claims with a `mark` are for.
 part proofs/ranker
 
 import ./arithmetic { Coder, Decoder, agree, are_comparable }
@@ -70,13 +72,14 @@ pub simd fn Ranker.code_span(
 ) {
   // No color appears twice in a pixel's candidate list.
   claim @offers.are_distinct()
-  claim coder.bytes_unseen() <= (old self).mark(old coder, (old escape, size, looks_ahead))
-  claim terminates
 
-  // All of a span's bits, apart from an escaped color's, are offers on one record.
+  // Neither an estimate nor the judge is asked about a candidate off that record.
   claim never uses Estimate.code except [Offers.by_estimate, Escape.code]
   claim never uses Judge.code except [Offers.by_judge]
   claim Offers.new.calls.size == 1
+
+  claim coder.bytes_unseen() <= (old self).mark(old coder, (old escape, size, looks_ahead))
+  claim terminates
 
   @offers = Offers.new()
   if looks_ahead { @look_ahead() } else if n != narrow_size { @outlook.start_wide(@patch) }

@@ -43,8 +43,8 @@ pub fn unpack_on_two_cores<E>(
   }
 }
 
-// No file can crash or hang the decoder, on one core or two. The prover can't follow a pipeline
-// that writes to a file, as main's does, so this is proved of a caller that drops the rows.
+// No file can crash or hang the decoder, on one core or two. The prover can't follow main's writes
+// to a file while another core decodes, so this is proved of a caller that drops the rows.
 pub fn unpack_and_discard(contents: Contents, pixels_in_batch: Size) {
   claim never panics
   claim terminates
