@@ -36,14 +36,12 @@ pub fn write(contents: Contents) -> List<u8> {
   header.put(edit file)
   for done, color in colors {
     invariant file.size == header_start + header.bytes().size + done * shape.color_size()
-    invariant file[header_start..].starts_with(header.bytes())
 
     file.extend(color.le_bytes()[..shape.color_size()])
   }
 
   file.extend(body)
   file.put_le32(crc.crc32(0, file))
-  prove file[..file.size - checksum_size][header_start..].starts_with(header.bytes())
   file
 }
 

@@ -43,7 +43,6 @@ pub fn Cursor.at<N: Unsigned>(grid: Grid, pixel: Size) -> Cursor<N> {
 
   var to_skip = pixel % piece_size
   while to_skip >= block_size * part.pixels.runs[cursor.next_run].repeats() {
-    invariant cursor.next_run <= part.pixels.runs.size
     invariant to_skip + block_size * blocks_in(part.pixels.runs[..cursor.next_run]).size
       == pixel % piece_size
 
@@ -77,8 +76,9 @@ pub simd fn Cursor.read(edit self, grid: Grid, count: Size, edit out: [N]) {
 
   var done: Size = 0
   while done < count {
-    invariant done <= count
     invariant if is_inside { @is_in(grid) and @position(grid) == first + done }
+
+    // What a copy spills past its run is overwritten by the next, so the numbers so far stay right.
     invariant if is_inside { grid.has_numbers(first, out[..done]) }
 
     if @left_in_run == 0 { @move_to_next_run(grid) }
@@ -117,9 +117,6 @@ inline fn Cursor.copy_run(self, from: Size, count: Size, edit out: [N]) {
 
   start = (-@left_in_run).floor_mod(block_size)
   for at in from..from + count by block_size {
-    invariant every i in 0..from { out[i] == (old out)[i] }
-    invariant every i in from..at { out[i] == @number_ahead(i - from) }
-
     out[at..at + block_size].copy_from(@blocks[start..start + block_size])
   }
 }
@@ -139,7 +136,6 @@ proof fn run_has_the_grids_numbers<N: Unsigned>(cursor: Cursor<N>, grid: Grid, d
   in_part = pixel - cursor.part * piece_size
   piece.block_of_run(runs, cursor.next_run - 1, in_part.floor_div(block_size))
   prove 0 <= in_part < piece_size
-  prove pixel.floor_div(piece_size) == cursor.part, pixel.floor_mod(piece_size) == in_part
   prove ((-cursor.left_in_run).floor_mod(block_size) + distance.floor_mod(block_size)) % block_size
     == in_part.floor_mod(block_size)
 }

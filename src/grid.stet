@@ -81,8 +81,6 @@ pub fn GridBuilder.add(edit self, take piece: Piece) {
   Piece { colors, pixels, checksum } = take piece
   var numbers = List.filled(colors.size, u32(0))
   for i, color in colors {
-    invariant (old @numbers).keys().is_prefix_of(@numbers.keys())
-    invariant every known, number in @numbers { @numbers.keys().get(number) == known }
     invariant every done in 0..i { @numbers.keys().get(numbers[done]) == colors[done] }
 
     numbers[i] = @numbers.get_or_insert(color, u32(@numbers.size))
@@ -115,13 +113,6 @@ proof fn pixel_is_in_its_piece(grid: Grid, piece: Piece, raster: [u8], pixel: In
   require piece.shows(piece_of(raster, number, color_size), color_size)
 
   claim grid.shows_pixel(raster, pixel)
-
-  prove (pixel + 1) * color_size <= raster.size
-  prove pixel % piece_size < piece_of(raster, number, color_size).size / color_size by {
-    cases color_size
-  }
-
-  cases color_size
 }
 
 // Whether painting the grid in these colors gives pixels with the checksums of those that were

@@ -50,8 +50,6 @@ pub fn Model.code_regions<N: Unsigned, C: Coder>(edit self, edit coder: C, is_wi
 
   var left = false
   for column, edit flag in @is_wide {
-    invariant if C.is_encoder and is_wide is some(known) { @is_wide[..column] == known[..column] }
-
     // Until it's overwritten, the flag is that of the region above.
     context = 2 * Int(left) + Int(flag)
     flag = @wide_flags[context].code(edit coder, is_wide is some(known) and known[column])

@@ -62,11 +62,7 @@ pub simd fn paint(
   if raster.size < size + 8 { raster.grow_to(size + 8, 0) }
   if color_size == 4 {
     edit bytes = raster[..4 * numbers.size]
-    for i, number in numbers {
-      invariant is_painting(bytes, numbers[..i], colors, 4)
-
-      bytes.store_le32(4 * i, u32.wrap(color_of(number, colors)))
-    }
+    for i, number in numbers { bytes.store_le32(4 * i, u32.wrap(color_of(number, colors))) }
   } else {
     for i, number in numbers {
       invariant is_painting(raster, numbers[..i], colors, color_size)

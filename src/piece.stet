@@ -198,16 +198,11 @@ inline fn Builder.add_rest(edit self, raster: [u8], color_size: ColorSize) {
   claim every pixel in 0..raster.size / color_size {
     @numbers.keys().get(@pixels.number_at(pixel)) is some(color)
       and has_pixel(raster, pixel, color_size, color)
-  } by {
-    cases pixel < whole_blocks * block_size
   }
 
   rest = raster.last_items(raster.size % (block_size * color_size))
-  prove raster.size / color_size == whole_blocks * block_size + rest.size / color_size by {
-    cases color_size
-  }
+  prove raster.size / color_size == whole_blocks * block_size + rest.size / color_size
 
-  prove rest.size % color_size == 0 by { cases color_size }
   if rest.is_empty() { return }
   filled = rest.repeat(block_size)
   block = @new_block(filled, 0, color_size)
@@ -240,7 +235,6 @@ inline fn Builder.new_block(edit self, raster: [u8], place: Size, color_size: Co
 
   var low = [u8(0); block_size], high = [u8(0); block_size]
   for i in 0..block_size {
-    invariant (old @numbers).keys().is_prefix_of(@numbers.keys())
     invariant every done in 0..i {
       @numbers.keys().get(256 * Int(high[done]) + low[done]) is some(color)
         and has_pixel(raster, place * block_size + done, color_size, color)

@@ -79,9 +79,6 @@ fn Progress.compare_rows(edit self, body: [u8], grid: Grid, rows: Size) -> Bool 
   var numbers = List.filled(grid.shape.width + block_size, N.narrowed(0))
   for done in 0..rows {
     invariant @reader.rows_read == old @reader.rows_read + done
-    invariant every whole: List<u8> {
-      if @fits(body, whole) and (old self).is_right(whole, grid) { @is_right(whole, grid) }
-    }
 
     if not @compare_row(body, grid, edit numbers) { return false }
   }
@@ -96,14 +93,8 @@ inline fn Progress.compare_row(edit self, body: [u8], grid: Grid, edit numbers: 
   claim every whole: List<u8> {
     if result and @fits(body, whole) and (old self).is_right(whole, grid) { @is_right(whole, grid) }
   } by {
-    (y, width) = (old @reader.rows_read, grid.shape.width)
-    unfold (old self).is_right(whole, grid)
     prove (old @reader).after_row(body) == @reader
     if body != whole { coding.row_ignores_unseen_bytes(old @reader, body, whole) }
-    wanted = reader_after<N>(width, grid.colors.size, whole, y + 1)
-    prove wanted is none or wanted == @reader
-    prove y * width + width <= grid.shape.pixel_count()
-    prove has_row<N>(whole, grid, y)
   }
 
   @reader.read_row(body)

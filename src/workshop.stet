@@ -42,15 +42,11 @@ pub fn in_any_order<N: Unsigned>(
 
     choice = choices_left.pop() else 0
     if choice < under_way.size {
-      spec before = workshop
       job = under_way.remove(choice)
-      prove job.is_due(workshop.trials, grid)
       prove every other in under_way { other.is_due(workshop.trials, grid) }
       prove every other in under_way { other.coding() is none or other.coding() != job.coding() }
       workshop.finish(run<N>(job, grid, pixels_in_step))
-      prove every other in under_way { other.is_due(workshop.trials, grid) } by {
-        prove other.is_due(before.trials, grid)
-      }
+      prove every other in under_way { other.is_due(workshop.trials, grid) }
     } else if workshop.next_job() is some(job) {
       under_way.push(job)
     } else if under_way.is_empty() {

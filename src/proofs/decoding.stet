@@ -22,7 +22,6 @@ proof fn comes_back<N: Unsigned>(
   }
 
   if is_row<N>(contents, y, bytes) {
-    unfold is_row<N>(contents, y, bytes)
     first_pixels_come_back<N>(raster, grid, contents, y, bytes, width)
   }
 }
@@ -31,14 +30,7 @@ proof fn row_is_sound<N: Unsigned>(raster: [u8], grid: Grid, contents: Contents,
   require grid.shows(raster), decodes_to<N>(contents, grid), 0 <= y < grid.shape.height
   claim has_sound_row<N>(contents, y)
 
-  width = grid.shape.width
   prove has_row<N>(contents.body, grid, y)
-  prove y * width + width <= grid.shape.pixel_count()
-  if reader_after<N>(width, grid.colors.size, contents.body, y + 1) is some(reader) {
-    prove every x in 0..width { reader.row()[x].widened() < grid.colors.size } by {
-      prove grid.shows_pixel(raster, y * width + x)
-    }
-  }
 }
 
 proof fn first_pixels_come_back<N: Unsigned>(
@@ -59,30 +51,9 @@ proof fn first_pixels_come_back<N: Unsigned>(
     and appears_at(raster, bytes[..count * color_size], y * width * color_size)
 
   unfold is_row<N>(contents, y, bytes)
-  prove y * width + width <= grid.shape.pixel_count()
-  if count == 0 {
-    prove grid.shows_pixel(raster, y * width)
-    return
-  }
+  if count == 0 { return }
 
   x = count - 1
   first_pixels_come_back<N>(raster, grid, contents, y, bytes, x)
   prove has_row<N>(contents.body, grid, y), grid.shows_pixel(raster, y * width + x)
-  if reader_after<N>(width, grid.colors.size, contents.body, y + 1) is some(reader) {
-    color = grid.colors[reader.row()[x].widened()]
-    one_more_pixel(raster, bytes, y * width, x, color_size, color)
-  }
-}
-
-proof fn one_more_pixel(
-  raster: [u8],
-  bytes: [u8],
-  first: Int,
-  x: Int,
-  color_size: ColorSize,
-  color: Color,
-) {
-  require has_pixel(bytes, x, color_size, color), has_pixel(raster, first + x, color_size, color)
-  require appears_at(raster, bytes[..x * color_size], first * color_size)
-  claim appears_at(raster, bytes[..(x + 1) * color_size], first * color_size)
 }

@@ -413,23 +413,12 @@ proof fn all_pixels_agree<N: Unsigned, n>(
     ranker.pixels_from(long, escape, x, size, foreseen),
   )
 
-  unfold ranker.pixels_from(short, escape, x, size, foreseen)
-  unfold ranker.pixels_from(long, escape, x, size, foreseen)
   if x >= size { return }
   if ranker.stretch(short, escape, x, size, foreseen) is some((next_short, next))
       and ranker.stretch(long, escape, x, size, foreseen) is some((next_long, same)) {
     (next_ranker, next_escape, next_foreseen, next_x) = next
-    short_rest = next_ranker.pixels_from(next_short, next_escape, next_x, size, next_foreseen)
-    prove identical(ranker.pixels_from(short, escape, x, size, foreseen), short_rest)
-    if next_short.has_run_out() {
-      prove if short_rest is some((last, _)) { last.has_run_out() }
-      return
-    }
+    if next_short.has_run_out() { return }
 
-    stretches_agree(ranker, escape, x, size, foreseen, short, long)
-    prove identical(next, same) and next_short.keeps_up_with(next_long)
-    long_rest = next_ranker.pixels_from(next_long, next_escape, next_x, size, next_foreseen)
-    prove identical(ranker.pixels_from(long, escape, x, size, foreseen), long_rest)
     all_pixels_agree(next_ranker, next_escape, next_x, size, next_foreseen, next_short, next_long)
   }
 }
