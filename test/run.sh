@@ -33,3 +33,10 @@ ln -s target.pam alias.pam
 "$PROGRAM" unpack packed.fcp alias.pam
 test -L alias.pam
 cmp in.pam target.pam
+
+# Nor does a dash hide that the output is the input.
+cp packed.fcp only.fcp
+code=0
+"$PROGRAM" unpack only.fcp - >> only.fcp 2> err || code=$?
+cmp packed.fcp only.fcp
+test "$code" = 2
