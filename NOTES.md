@@ -34,7 +34,9 @@
   pixels.
 - A tie in trial cost goes to the narrow neighborhood. If the wide regions together don't make the
   file smaller, none is used.
-- An output file that exists is replaced, unless it's the file that's named as the input.
+- An output file that exists is replaced, unless it's the input, under any name or behind a `-`.
+  That can't be seen through a pipe, or on a system with no /dev/stdin and /dev/stdout. And the shell
+  empties the file of a `>` before the command starts.
 - The checksum is tested before anything is written. A forged file with a right checksum may only be
   refused partway, when some rows have already gone to standard output.
 - A change to the model changes the format, and needs a new version number.

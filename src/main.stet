@@ -98,11 +98,21 @@ fn is_ordinary(path: Path) -> Bool {
 }
 
 fn check_distinct(input: cli.FileOrDash, output: cli.FileOrDash) {
-  (some(from), some(to)) = (input.path(), output.path()) else return
-  is_same = io.is_same_file(from, to) catch e { fail Failure.cannot_start("{e}") }
-  if is_same {
+  from = file_behind(input, "/dev/stdin") catch e { fail Failure.cannot_start("{e}") }
+  to = file_behind(output, "/dev/stdout") catch e { fail Failure.cannot_start("{e}") }
+  if (from, to) is (some(source), some(target)) and source.is_same_file(target) {
     fail Failure.cannot_start("the output would overwrite the input")
   }
+}
+
+// The file that an operand names, or for a dash, the one that its stream is redirected to. A
+// terminal or a socket doesn't count, since one may well be both streams.
+fn file_behind(operand: cli.FileOrDash, stream: Path) -> io.Stat? {
+  if operand.path() is some(path) { return io.stat(path) }
+
+  // A stream still works on a system that has no name for it.
+  found = try (io.stat(stream) catch _ { none })
+  if found.kind is :file | :block_device { found } else { none }
 }
 
 fn read_input(input: cli.FileOrDash) -> List<u8> {
