@@ -1,7 +1,7 @@
 // These tests run the real main on a simulated machine.
 import server/scenarios {
-  CommandResult, check_all_or_nothing, check_concurrent, read_file, read_file_bytes, run_command,
-  write_file,
+  CommandResult, check_all_or_nothing, check_concurrent, main_host, read_file, read_file_bytes,
+  run_command, write_file,
 }
 import ./drawings
 
@@ -72,6 +72,14 @@ test "files that can't be read or written have their own exit codes" with scenar
     expect run_command("pack in.ppm x/y") == refusal(3, `"x/y": no such file or folder`)
     expect run_command("pack in.ppm").exit_code == 2
     expect run_command("--help").stdout.contains("usage")
+  })
+}
+
+test "an output that can't even be looked up exits with 3" with scenarios {
+  with_tool(() => {
+    write_file("locked/other", "")
+    main_host().edit_disk(disk => disk.denied.push("locked/out"))
+    expect run_command("pack in.ppm locked/out") == refusal(3, `"locked/out": access is denied`)
   })
 }
 
