@@ -83,6 +83,21 @@ test "an output that can't even be looked up exits with 3" with scenarios {
   })
 }
 
+test "whatever is wrong with a path, the exit code says which of the two it was" with scenarios {
+  with_tool(() => {
+    write_file("packed", packed_picture())
+    write_file("folder/denied", "")
+    main_host().edit_disk(disk => disk.denied.push("folder/denied"))
+    file_details.make_symlink("loop", "loop")
+
+    (command, input) = each(("pack", "in.ppm"), ("unpack", "packed"))
+    bad = each("no/folder", "old/file", "folder", "folder/denied", "loop", "n".repeat(300))
+    expect run_command("{command} {bad} {each("old", "new", "-")}").exit_code == 2
+    expect run_command("{command} {input} {bad}").exit_code == 3
+    expect run_command("{command} - {bad}", input: read_file_bytes(input) else []).exit_code == 3
+  })
+}
+
 test "whatever fails, the output is the old one or the new one" with scenarios {
   with_tool(() => {
     write_file("packed", packed_picture())
