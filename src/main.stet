@@ -99,7 +99,7 @@ fn is_ordinary(path: Path) -> Bool {
 
 fn check_distinct(input: cli.FileOrDash, output: cli.FileOrDash) {
   from = file_behind(input, "/dev/stdin") catch e { fail Failure.cannot_start("{e}") }
-  to = file_behind(output, "/dev/stdout") catch e { fail Failure.cannot_start("{e}") }
+  to = file_behind(output, "/dev/stdout") catch e { fail Failure.write_failed("{e}") }
   if (from, to) is (some(source), some(target)) and source.is_same_file(target) {
     fail Failure.cannot_start("the output would overwrite the input")
   }
