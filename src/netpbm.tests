@@ -57,6 +57,12 @@ test "a bad PAM header is refused" {
   expect parse(pam("{fields}\nDEPTH 4\nTUPLTYPE CMYK", "abcd")) fails :bad_tuple_type
 }
 
+// PAM joins such lines with a blank, so this is "PREMULTIPLIED RGB_ALPHA".
+test "a tuple type of several lines is no standard one" {
+  fields = "WIDTH 1\nHEIGHT 1\nDEPTH 4\nMAXVAL 255\nTUPLTYPE PREMULTIPLIED\nTUPLTYPE RGB_ALPHA"
+  expect parse(pam(fields, "abcd")) fails :bad_tuple_type
+}
+
 test "a header that's cut short asks for more, and is never misread" {
   whole =
     each("P6 # note\n 20 10 255#last\n", "P7\nWIDTH 20\nHEIGHT 10\nDEPTH 3\nMAXVAL 255\nENDHDR\n")
