@@ -63,6 +63,29 @@ test "a tuple type of several lines is no standard one" {
   expect parse(pam(fields, "abcd")) fails :bad_tuple_type
 }
 
+table Line | text: Str {
+  width    | "WIDTH 7"
+  height   | "HEIGHT 7"
+  depth    | "DEPTH 3"
+  max      | "MAXVAL 7"
+  standard | "TUPLTYPE BLACKANDWHITE"
+  custom   | "TUPLTYPE INDEXED"
+  unknown  | "GAMMA 2"
+}
+
+test "every field of a PAM header comes back, or else it's refused" (extras: List<(Line, u8)>) {
+  var lines: List<Str> = ["WIDTH 2", "HEIGHT 1", "DEPTH 1", "MAXVAL 1"]
+  if each(false, true) { lines.push("TUPLTYPE GRAYSCALE") }
+  for (line, place) in extras { lines.insert(Int(place) % (lines.size + 1), line.text) }
+
+  (shape, _) = parse_header(pam(lines.join("\n"), "")) catch _ {
+    expect not extras.is_empty()
+    return
+  }
+
+  for line in lines { expect header(shape).contains("\n{line}\n") }
+}
+
 test "a header that's cut short asks for more, and is never misread" {
   whole =
     each("P6 # note\n 20 10 255#last\n", "P7\nWIDTH 20\nHEIGHT 10\nDEPTH 3\nMAXVAL 255\nENDHDR\n")
