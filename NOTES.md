@@ -26,6 +26,7 @@
   usual spelling, so its comments and spacing don't.
 - A PAM file with no tuple type comes back with the usual one for its depth. Tuple types other than
   Netpbm's standard six are refused, as are PBM and the plain-text forms.
+- A PAM header that gives a field two different values, or has two TUPLTYPE lines, is refused.
 - Anything after the last pixel, such as a second picture, is refused, since it would be lost.
 - A sample above the header's maximum value is kept as it is.
 - A width or a height is from 1 to 16,777,216.

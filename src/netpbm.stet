@@ -90,10 +90,12 @@ fn split_pam(body: [u8]) -> (Shape, [u8]) fails Problem {
     rest = after
     if line.trim().is_empty() or line.trim().starts_with("#") { continue }
     match line.words_n(2) {
-      ["WIDTH", value] => width = number(value.trim())
-      ["HEIGHT", value] => height = number(value.trim())
-      ["DEPTH", value] => depth = number(value.trim())
-      ["MAXVAL", value] => max_sample = number(value.trim())
+      ["WIDTH", value] => set_field(edit width, value)
+      ["HEIGHT", value] => set_field(edit height, value)
+      ["DEPTH", value] => set_field(edit depth, value)
+      ["MAXVAL", value] => set_field(edit max_sample, value)
+      // PAM joins several of these with blanks, which no standard type has.
+      ["TUPLTYPE", _] if tuple_type is not none => fail :bad_tuple_type
       ["TUPLTYPE", value] => tuple_type = value.trim()
       ["ENDHDR"] => break
       else => fail :bad_header
@@ -108,6 +110,13 @@ fn split_pam(body: [u8]) -> (Shape, [u8]) fails Problem {
   )
 
   (shape, rest)
+}
+
+// A header that gives a field two values can't come back as it was.
+fn set_field(edit field: Int?, word: [u8]) fails Problem {
+  value = number(word.trim())
+  if field is some(earlier) and earlier != value { fail :bad_header }
+  field = value
 }
 
 // A PAM file that names no tuple type gets the first one of its depth.
