@@ -1,0 +1,27 @@
+#!/usr/bin/env python3
+"""Checks that $PROGRAM refuses a wrong input by its start, and doesn't hold the rest in memory."""
+import os
+import subprocess
+
+PROGRAM = os.environ["PROGRAM"]
+MEGABYTE = 1 << 20
+
+
+def check(command, start, filler):
+    """Feeds the command these first bytes, and then filler until it stops reading."""
+    run = subprocess.Popen([PROGRAM, command, "-", "out"], bufsize=0,
+                           stdin=subprocess.PIPE, stderr=subprocess.DEVNULL)
+    with run:
+        try:
+            run.stdin.write(start)
+            for _ in range(64):
+                run.stdin.write(filler * MEGABYTE)
+        except BrokenPipeError:
+            pass
+        else:
+            raise AssertionError(f"{command} read 64 MB after {start}, filled with {filler}")
+
+    assert run.returncode == 1, (command, start, filler, run.returncode)
+
+
+check("pack", b"P7\nWIDTH 32768\nHEIGHT 32768\nDEPTH 4\nMAXVAL 255\nGAMMA 2\nENDHDR\n", b"\0")
