@@ -25,3 +25,13 @@ def check(command, start, filler):
 
 
 check("pack", b"P7\nWIDTH 32768\nHEIGHT 32768\nDEPTH 4\nMAXVAL 255\nGAMMA 2\nENDHDR\n", b"\0")
+
+# Wherever a header breaks off, and whatever follows, even if that looks like more of the header.
+for header in [b"P5 #note\n2 1 255 ", b"P7\n#\nWIDTH 2\nHEIGHT 1\nDEPTH 1\nMAXVAL 255\nENDHDR\n"]:
+    for size in range(len(header) + 1):
+        for filler in [b"\0", b" ", b"#", b"7"]:
+            check("pack", header[:size], filler)
+
+# A picture that's given to the wrong command, and a packed file of another version.
+for start in [b"", b"P5 32768 32768 255 ", b"FC", b"FCP\2"]:
+    check("unpack", start, b"\0")
