@@ -29,6 +29,7 @@
 - A PAM header that gives a field two different values, or has two TUPLTYPE lines, is refused.
 - Anything after the last pixel, such as a second picture, is refused, since it would be lost.
 - A sample above the header's maximum value is kept as it is.
+- A Netpbm header of more than 16 MiB, comments included, is refused as malformed.
 - A width or a height is from 1 to 16,777,216.
 - A region is checkered if at least 1 in 32 of its pixels differs from the pixels to its left and
   above, and repeats the pixel 4 to its left or 4 above. The first 4 rows and columns have no such

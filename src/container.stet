@@ -13,7 +13,7 @@ import ./picture { Form, MaxSample, Shape, Side }
 
 const magic = "FCP"
 const version = 1
-const header_start = magic.size + 1
+pub const header_start = magic.size + 1
 const checksum_size = 4
 
 pub table Problem | message: Str {
@@ -58,8 +58,7 @@ pub fn read(file: [u8]) -> Contents fails Problem {
     }
   }
 
-  if not file.starts_with(magic) { fail :not_packed }
-  if file.get(magic.size) is some(found) and found != version { fail :other_version }
+  check_start(file)
   if not has_right_checksum(file) { fail :bad_checksum }
 
   checked = file[..file.size - checksum_size]
@@ -70,6 +69,12 @@ pub fn read(file: [u8]) -> Contents fails Problem {
   stored = checked.slice(at, body_start) else fail :bad_header
   colors = List.filled_by(color_count, i => palette.color_at(stored, i, color_size))
   Contents { shape, colors, body: checked[body_start..] }
+}
+
+// Refuses what isn't a packed file of this version. It only needs the bytes before the header.
+pub fn check_start(file: [u8]) fails Problem {
+  if not file.starts_with(magic) { fail :not_packed }
+  if file.get(magic.size) is some(found) and found != version { fail :other_version }
 }
 
 fn has_right_checksum(file: [u8]) -> Bool {

@@ -10,6 +10,9 @@ import ./piece { Piece, piece_size }
 // A smaller file isn't worth starting the other cores for.
 const large_file_size = 1 << 20
 
+// Room for any real picture's comments. Without a limit, a bad header could draw in all the input.
+const max_header_size = 1 << 24
+
 // Whether the file ends with the grid's pixels, exactly.
 pub spec fn ends_with_pixels(file: [u8], grid: Grid) -> Bool {
   start = file.size - grid.shape.raster_size()
@@ -142,14 +145,14 @@ fn piece_bounds(shape: Shape, number: Size) -> (Size, Size) {
   (number * full_size, min(full_size, shape.raster_size() - number * full_size))
 }
 
-// Comments can make a header any length, so a bad one may only need more of the input.
+// Comments can make a header long, so a bad one may only need more of the input.
 fn read_header(edit reader: io.Reader) -> Shape {
   var wanted = 256
   loop {
-    has_more = reader.fill(wanted) >= wanted
-    (shape, size) = netpbm.parse_header(reader.buffered()) catch problem {
-      if problem is not :bad_header or not has_more { fail problem }
-      wanted = 2 * reader.buffered().size
+    may_go_on = reader.fill(wanted) >= wanted and wanted < max_header_size
+    (shape, size) = netpbm.parse_header(reader.buffered().first_items(wanted)) catch problem {
+      if problem is not :bad_header or not may_go_on { fail problem }
+      wanted = min(2 * wanted, max_header_size)
       continue
     }
 

@@ -14,9 +14,16 @@ test "a picture of several pieces is read the same way in order and on all cores
     == grid_of(gray(300, 220), raster)
 }
 
-test "a header can be any length" {
+test "a header can have long comments" {
   comment = "x".repeat(each(250, 4090, 100_000))
   expect loaded("P5 #{comment}\n2 1 255 ab", each(false, true)) == grid_of(gray(2, 1), "ab")
+}
+
+test "a header can take 16 MiB, and no more" {
+  is_large = each(false, true)
+  comment = "x".repeat((1 << 24) - "P5 #\n2 1 255 ".size)
+  expect loaded("P5 #{comment}\n2 1 255 ab", is_large) == grid_of(gray(2, 1), "ab")
+  expect loaded("P5 #{comment}x\n2 1 255 ab", is_large) fails Problem.bad_header
 }
 
 test "a bad picture is refused, however it's read" {

@@ -65,7 +65,13 @@ fn unpack(input: cli.FileOrDash, output: cli.FileOrDash) {
   }
 
   check_distinct(input, output)
-  file = read_input(input)
+  file = read_packed(input.path()) catch e {
+    fail match e {
+      container.Problem(problem) => bad_input(input, problem.message)
+      io.Error(reason) => Failure.cannot_start("{reason}")
+    }
+  }
+
   contents = container.read(file) catch problem { fail bad_input(input, problem.message) }
   write_picture(contents, output.path()) catch e {
     fail match e {
@@ -115,8 +121,12 @@ fn file_behind(operand: cli.FileOrDash, stream: Path) -> io.Stat? {
   if found.kind is :file | :block_device { found } else { none }
 }
 
-fn read_input(input: cli.FileOrDash) -> List<u8> {
-  io.reader_or_stdin(input.path()).read_all() catch e { fail Failure.cannot_start("{e}") }
+// Another kind of file may be huge, so it's refused before the rest of it is read.
+fn read_packed(path: Path?) -> List<u8> {
+  var reader = io.reader_or_stdin(path)
+  _ = reader.fill(container.header_start)
+  container.check_start(reader.buffered())
+  reader.read_all()
 }
 
 fn bad_input(input: cli.FileOrDash, message: Str) -> Failure {
