@@ -45,6 +45,7 @@ fn pack(input: cli.FileOrDash, output: cli.FileOrDash) {
   }
 
   claim before io.save_or_print(_) { packer.pack returned _ }
+  claim file_changes.save_by_writer never called
 
   check_distinct(input, output)
   grid = loading.load(input.path()) catch e {
@@ -63,6 +64,9 @@ fn unpack(input: cli.FileOrDash, output: cli.FileOrDash) {
   claim before write_picture(written) {
     any container.read(_) returned found { found == written }
   }
+
+  claim before io.save_or_print(_) { container.read returned _ }
+  claim before file_changes.save_by_writer(_) { container.read returned _ }
 
   check_distinct(input, output)
   file = read_packed(input.path()) catch e {
