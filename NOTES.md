@@ -1,27 +1,14 @@
 # Notes
 
 ## Open questions about the spec
-- **What is "a grid of colors" on disk?** The spec names no format. The command reads binary Netpbm
-  (PGM, PPM and PAM), which holds raw pixels, including the color under full transparency. It
-  doesn't read PNG or GIF.
-- **Does a region that isn't checkered get a trial?** No. The spec gives the wider neighborhood to
-  checkered regions, and makes a lower trial cost necessary, not sufficient.
-- **May the format change for the sake of speed?** Taken as no, so a picture packs to the same bytes
-  as it did before tuning. Each pixel depends on all those before it, so decoding takes one core. A
-  version with independent strips could use them all, but its files would be larger.
-- **Is a flat span's bit part of a pixel's candidate list?** Taken as no. One bit asks whether up to
-  16 pixels all have the color around them. If not, each pixel's own list starts afresh, and may
-  begin with that color. So a span that's one pixel wide can be asked about one color twice. That only
-  costs space, and counting the bit would change the format.
-- **Should `pack` refuse a picture that's changed while it's read?** Taken as no, as with `cp`. One
-  that's overwritten in place packs as a mix of the old and the new, with exit code 0. Comparing the
-  file's size and time before and after would catch most of these, and refuse some harmless runs.
-- **Should `unpack` limit the size of a picture?** Taken as no, since a blank picture of 4 GB rightly
-  packs into 208 bytes. So a forged file can fill the disk before it's refused. An option could set
-  a limit.
-- **May a PAM file with no tuple type be given one?** Taken as yes: it comes back with the usual one
-  for its depth. Its bytes are exact, but a second or fourth channel is then called alpha, whatever
-  it held. Keeping the type blank would need new forms, which older builds would refuse.
+- **Which tRNS chunks don't "fit the picture"?** Taken as one of the wrong size, one in a picture
+  with an alpha channel, a second one, and one that comes after the pixels or before an indexed
+  picture's palette. So is a color above the bit depth's largest value, although PNG's standard has
+  readers drop its high bits. Readers differ on all of these, so no conversion would be sure.
+- **May a palette have more entries than its bit depth can reach?** Taken as yes, up to 256. PNG's
+  standard forbids it, but the ticket doesn't refuse it, and the unused entries come back.
+- **Are the other kept chunks checked?** Only their checksums are. A gAMA that's malformed, repeated
+  or out of place comes back as it was.
 
 ## Rules that must always hold
 1. Every pixel comes back exactly, including the color hidden under full transparency.
@@ -30,19 +17,64 @@
 4. A damaged file is refused. It doesn't crash or hang the command, or come back as a different
    picture.
 5. A run that fails never costs me a file: the input stays, and the output is whole or untouched.
+6. A packed PNG comes back with every sample, palette index and kept chunk exact, including colors
+   under full transparency.
+7. A picture is written in the other format exactly, or not at all. No sample is scaled or cut.
+8. No PNG, however damaged or forged, crashes or hangs the command.
+9. Files that are already packed always unpack, and a Netpbm picture packs to the same bytes as ever.
 
 ## Other rules that a user would notice
+### PNG
+- `pack` knows a PNG by its first 8 bytes, and takes every color type and bit depth, interlaced or not.
+- A PNG packs about as small as the same picture from Netpbm, plus its chunks. Unless it's interlaced,
+  it takes little more memory.
+- It comes back with its size, color type, bit depth and samples, and without interlacing. An indexed
+  one keeps each index and its whole palette, in order.
+- Other chunks come back byte for byte, in order, on the same side of the pixel data. Of those marked
+  unsafe to copy, only PLTE, tRNS, gAMA, cHRM, sRGB, iCCP, cICP, mDCV, cLLI, sBIT, bKGD, hIST, sPLT
+  and tIME are kept.
+- The compressed bytes may differ, as may the spare bits at the end of a row. A chart or a sprite
+  sheet is at most about a third larger than usual PNG writers make it.
+- `pack` exits with 1 and writes nothing if a PNG has:
+  - an early end, bytes after its end or after its compressed data, or any wrong checksum;
+  - an impossible header, broken compressed data, or too few or too many pixels;
+  - a critical chunk that's unknown, missing or out of place, or a chunk whose name isn't 4 letters;
+  - a palette that isn't 1 to 256 whole colors, an index outside it, or a tRNS that doesn't fit;
+  - animation, which is any acTL, fcTL or fdAT chunk.
+- A packed PNG is in version 2 of the format, which older builds refuse as a version they don't know.
+
+### Choosing a format
+- `unpack` writes the format that was packed, unless it's given `--format png` or `--format netpbm`.
+  Any other value exits with 2. A file's name never decides a format.
+- PNG to Netpbm: gray gives PGM and RGB gives PPM, with the bit depth's largest value as the maximum.
+  With an alpha channel or a tRNS color, they give GRAYSCALE_ALPHA or RGB_ALPHA. Pixels of the tRNS
+  color keep it, with alpha 0, and the rest are opaque. An indexed picture gives its colors at maximum
+  255, as PPM, or as RGB_ALPHA if it has tRNS, even an empty one. Other chunks are left out.
+- Netpbm to PNG: one to four channels give gray, gray with alpha, RGB, and RGB with alpha. A maximum
+  of 255 gives 8 bits, and 65535 gives 16. For one channel, 1, 3 and 15 give 1, 2 and 4 bits. Any
+  other maximum, or a sample above the maximum, exits with 1 before anything is written.
+
+### Netpbm
 - Pixels, size, Netpbm form and maximum sample value come back. The header is written in Netpbm's
   usual spelling, so its comments and spacing don't.
 - Tuple types other than Netpbm's standard six are refused, as are PBM and the plain-text forms.
+- A PAM file with no tuple type comes back with the usual one for its depth, so a second or fourth
+  channel is then called alpha.
 - A PAM header that gives a field two different values, or has two TUPLTYPE lines, is refused.
 - Anything after the last pixel, such as a second picture, is refused, since it would be lost.
 - A sample above the header's maximum value is kept as it is.
 - A Netpbm header of more than 16 MiB, comments included, is refused as malformed.
-- A width or a height is from 1 to 16,777,216.
+
+### Any picture
+- A width or a height is from 1 to 16,777,216. There's no other limit on a picture's size, so a small
+  file from a stranger can take hours, and fill the disk or the memory.
+- A picture that's overwritten while `pack` reads it may pack as a mix of the old and the new.
 - A region is checkered if at least 1 in 32 of its pixels differs from the pixels to its left and
   above, and repeats the pixel 4 to its left or 4 above. The first 4 rows and columns have no such
   pixels.
+- A region that isn't checkered gets no trial.
+- The one bit for a flat span isn't part of any pixel's candidate list, so a span that's one pixel
+  wide can be asked about one color twice.
 - A tie in trial cost goes to the narrow neighborhood. If the wide regions together don't make the
   file smaller, none is used.
 - An output file that exists is replaced, unless it's the input, under any name or behind a `-`.
@@ -52,4 +84,5 @@
   that writes that output removes it.
 - The checksum is tested before anything is written. A forged file with a right checksum may only be
   refused partway, when some rows have already gone to standard output.
-- A change to the model changes the format, and needs a new version number.
+- A change to the model changes the format, and needs a new version number. The format doesn't
+  change for the sake of speed.
