@@ -1,0 +1,63 @@
+// What zlib's format (RFC 1950 and 1951) fixes for both directions.
+import ./huffman { Length }
+
+// How far back a match can reach.
+pub const window_size = 1 << 15
+
+// A block's first code has the 256 literals, this symbol, and then the lengths of matches.
+pub const end_of_block = 256
+pub const literal_symbols = end_of_block + 1 + length_ranges.size
+pub const distance_symbols = distance_ranges.size
+
+// The lengths or distances that one symbol stands for. The extra bits after it are added to
+// `first`.
+pub data Range { first: u16, extra_bits: u8 } where first >= 1, extra_bits <= 13
+
+pub const length_ranges: List<Range> = ranges(3, 28, 4) + [Range { first: 258, extra_bits: 0 }]
+pub const distance_ranges: List<Range> = ranges(1, 30, 2)
+
+// After the first two groups, each group of symbols has one more extra bit.
+fn ranges(start: u16, count: Int, group_size: Int) -> List<Range> {
+  var all = List<Range>(), first = start
+  for symbol in 0..count {
+    extra_bits = max(symbol / group_size - 1, 0)
+    all.push(Range { first, extra_bits: u8(extra_bits) })
+    first += u16(1 << extra_bits)
+  }
+
+  all
+}
+
+// The codes of a block that doesn't bring its own.
+pub const fixed_literal_lengths: List<Length> = List.filled_by(288, symbol => fixed_length(symbol))
+pub const fixed_distance_lengths: List<Length> = List.filled(32, Length(5))
+
+table fixed_length(symbol: Int) -> Length {
+  0..=143   => 8
+  144..=255 => 9
+  256..=279 => 7
+  else      => 8
+}
+
+// A block's own codes are described by a third code, whose lengths come in this order.
+pub const description_order: [u8; 19] = [
+  16, 17, 18, 0, 8, 7, 9, 6, 10, 5, 11, 4, 12, 3, 13, 2, 14, 1, 15,
+]
+
+// The Adler-32 of some earlier bytes and these. It's 1 for no bytes.
+pub fn adler32(earlier: u32, bytes: [u8]) -> u32 {
+  modulus: u32 = 65521
+  var low = earlier & 0xffff, high = earlier >> 16
+
+  // The sums of this many bytes can't wrap.
+  for stretch in bytes.chunks(5552) {
+    for byte in stretch {
+      low +%= u32(byte)
+      high +%= low
+    }
+
+    (low, high) = (low % modulus, high % modulus)
+  }
+
+  high << 16 | low
+}
