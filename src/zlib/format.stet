@@ -13,19 +13,17 @@ pub const distance_symbols = distance_ranges.size
 // `first`.
 pub data Range { first: u16, extra_bits: u8 } where first >= 1, extra_bits <= 13
 
-pub const length_ranges: List<Range> = ranges(3, 28, 4) + [Range { first: 258, extra_bits: 0 }]
-pub const distance_ranges: List<Range> = ranges(1, 30, 2)
+pub const length_ranges: List<Range> =
+  List.filled_by(28, symbol => range_of(symbol, 4, 3)) + [Range { first: 258, extra_bits: 0 }]
+
+pub const distance_ranges: List<Range> = List.filled_by(30, symbol => range_of(symbol, 2, 1))
 
 // After the first two groups, each group of symbols has one more extra bit.
-fn ranges(start: u16, count: Int, group_size: Int) -> List<Range> {
-  var all = List<Range>(), first = start
-  for symbol in 0..count {
-    extra_bits = max(symbol / group_size - 1, 0)
-    all.push(Range { first, extra_bits: u8(extra_bits) })
-    first += u16(1 << extra_bits)
-  }
-
-  all
+inline fn range_of(symbol: Int, group_size: Int, least: Int) -> Range {
+  if symbol < group_size { return Range { first: u16(least + symbol), extra_bits: 0 } }
+  extra_bits = symbol / group_size - 1
+  first = least + ((group_size + symbol % group_size) << extra_bits)
+  Range { first: u16(first), extra_bits: u8(extra_bits) }
 }
 
 // The codes of a block that doesn't bring its own.
