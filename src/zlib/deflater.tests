@@ -1,0 +1,39 @@
+import random
+import ./inflater { Inflater }
+
+// Compresses the bytes in two stretches, and returns the size of the stream.
+fn expect_read_back(bytes: [u8], cut: Size, likely_distance: Size) -> Size {
+  stream = concat([
+    header,
+    compress(bytes[..cut], 0, likely_distance, false),
+    compress(bytes, cut, likely_distance, true),
+    format.adler32(1, bytes).be_bytes(),
+  ])
+
+  var reader = Inflater.new()
+  expect not reader.fill(stream, u32(bytes.size + 1))
+  expect reader.ready() == bytes and reader.has_ended() and reader.has_read_all(stream)
+  stream.size
+}
+
+test "any bytes come back" (runs: List<(u8, u8)>, cut: u16, likely_distance: u8) {
+  bytes = runs.flat_map(((byte, count)) => [byte % 3, byte % 2].repeat(count))
+  _ = expect_read_back(bytes, Int(cut) % (bytes.size + 1), likely_distance)
+}
+
+fn noise(size: Size) -> List<u8> {
+  var rng = random.new(1)
+  List.filled_by(size, _ => u8(rng.below(256)))
+}
+
+test "a repeat is found as far back as the window reaches, even in the stretch before" {
+  near = expect_read_back(noise(window_size).repeat(2), window_size, each(0, window_size))
+  expect near < window_size + 1000
+
+  too_far = window_size + 1
+  expect expect_read_back(noise(too_far).repeat(2), too_far, too_far) < 2 * too_far + 1000
+}
+
+test "a long run takes about two bits for each match" {
+  expect expect_read_back(List.filled(258_000, u8(7)), 0, 1000) < 300
+}
