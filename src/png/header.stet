@@ -1,6 +1,6 @@
 // A PNG's header, and the shape that its pixels are packed in. That's the shape of a Netpbm picture
 // with the same samples, where an index counts as a shade of gray.
-import /src/picture { Form, MaxSample, Shape, Side }
+import /src/picture { Form, MaxSample, Shape, Side, max_side }
 
 must not panic
 
@@ -58,7 +58,9 @@ pub fn Header.bytes(self) -> List<u8> {
   concat([u32(@width).be_bytes(), u32(@height).be_bytes(), fields])
 }
 
+pub type Columns = Int where 0 <= it <= max_side
+
 // How many bytes this many pixels take in a PNG's row.
-pub fn Header.size_of(self, pixels: u32) -> Size {
-  (Int(pixels) * @color_type.form.channels * @depth.bits).ceil_div(8)
+pub fn Header.size_of(self, pixels: Columns) -> Size {
+  (pixels * @color_type.form.channels * @depth.bits).ceil_div(8)
 }

@@ -1,0 +1,77 @@
+// A slow, plain version of PNG's layout, written from its standard for the tests of several
+// modules.
+import crc
+import random
+import /src/zlib/format
+import /src/zlib/inflater { Inflater }
+import ./header { Header }
+
+pub data Chunk { name: Text, data: List<u8> = [] }
+
+pub fn chunks_of(file: [u8]) -> List<Chunk> {
+  expect file.starts_with([137, 80, 78, 71, 13, 10, 26, 10])
+  var found = List<Chunk>(), at = 8
+  while at < file.size {
+    end = at + 8 + file.load_be32(at)
+    expect file.load_be32(end) == crc.crc32(0, file[at + 4..end])
+    found.push(Chunk { name: file[at + 4..at + 8].utf8_lossy(), data: file[at + 8..end].list() })
+    at = end + 4
+  }
+
+  found
+}
+
+fn bits_in_pixel(header: Header) -> Int {
+  header.depth.bits * [1, 0, 3, 1, 2, 0, 4][header.color_type.code]
+}
+
+// What a filter subtracts from a byte of a row.
+fn guess(header: Header, filter: Int, row: [u8], above: [u8], at: Int) -> u8 {
+  step = max(bits_in_pixel(header) / 8, 1)
+  (a, b, c) =
+    (Int(row.get(at - step) else 0), Int(above.get(at) else 0), Int(above.get(at - step) else 0))
+
+  paeth = [a, b, c].min_by(byte => (a + b - c - byte).abs()) else 0
+  u8([0, a, b, (a + b) / 2, paeth][filter])
+}
+
+// The raster of a PNG that isn't interlaced.
+pub fn raster_in(file: [u8], header: Header) -> List<u8> {
+  stream = chunks_of(file).filter(chunk => chunk.name == "IDAT").flat_map(chunk => chunk.data)
+  size = 1 + (header.width * bits_in_pixel(header) + 7) / 8
+  var reader = Inflater.new(), raster = List<u8>(), above = List<u8>()
+  expect not reader.fill(stream, u32.max_value())
+  expect reader.has_ended() and reader.has_read_all(stream)
+  expect reader.ready().size == size * header.height
+
+  bits = header.depth.bits
+  for line in reader.ready().chunks(size) {
+    var row = List<u8>()
+    for at, byte in line[1..] { row.push(byte +% guess(header, line[0], row, above, at)) }
+    raster.append(
+      if bits >= 8 {
+        row
+      } else {
+        List.filled_by(header.width, x => (row[x * bits / 8] <<% (x * bits % 8)) >> (8 - bits))
+      }
+    )
+
+    above = row
+  }
+
+  raster
+}
+
+// The same picture, cut down to a size that's quick to test.
+pub fn small(header: Header) -> Header {
+  Header { ..header, width: 1 + header.width % 19, height: 1 + header.height % 11 }
+}
+
+// Noise, with some slopes so that each filter has its turn.
+pub fn any_raster(header: Header, seed: u64) -> List<u8> {
+  var rng = random.new(seed)
+  spread = 1 << rng.below(9)
+  List.filled_by(header.shape().raster_size(), i => {
+    u8.wrap((i + rng.below(spread)) & header.depth.max_sample)
+  })
+}
