@@ -6,9 +6,11 @@ import file_details
 import io
 import system
 import ./container
+import ./conversion { Format, Output }
 import ./loading
 import ./netpbm
 import ./packer
+import ./printer
 import ./unpacker
 
 // A file is only written by a call that saves all of it or nothing.
@@ -31,10 +33,15 @@ spec fn is_not_the_input(path: Path?) -> Bool {
 data Options { command: Command }
 
 type Command =
-  | pack(picture: cli.FileOrDash, packed: cli.FileOrDash)    // pack a PGM, PPM or PAM picture
-  | unpack(packed: cli.FileOrDash, picture: cli.FileOrDash)  // restore the picture
+  | pack(picture: cli.FileOrDash, packed: cli.FileOrDash)  // pack a PGM, PPM or PAM picture
+  | unpack(packed: cli.FileOrDash, picture: cli.FileOrDash, Unpack)  // restore the picture
+
+data Unpack {
+  format: Format?,  // write PNG or Netpbm, whichever was packed
+}
 
 Options is cli.Cli { command as "COMMAND" }
+Unpack is cli.Cli { format as "--format" }
 
 // Each case holds the message for the user.
 type Failure = bad_input(Text) | cannot_start(Text) | write_failed(Text)
@@ -59,14 +66,20 @@ fn pack(input: cli.FileOrDash, output: cli.FileOrDash) {
   io.save_or_print(output.path(), add => add(packed)) catch e { fail Failure.write_failed("{e}") }
 }
 
-fn unpack(input: cli.FileOrDash, output: cli.FileOrDash) {
-  // Nothing is written unless the checksum was right.
-  claim before write_picture(written) {
-    any container.read(_) returned found { found == written }
+fn unpack(input: cli.FileOrDash, output: cli.FileOrDash, format: Format?) {
+  // Nothing is written unless the checksum was right, and the format can hold the picture.
+  claim before conversion.convert(given) {
+    any container.read(_) returned found { found == given }
   }
 
-  claim before io.save_or_print(_) { container.read returned _ }
-  claim before file_changes.save_by_writer(_) { container.read returned _ }
+  claim before write_picture(written) {
+    any conversion.convert(_) returned converted { converted == written }
+  }
+
+  claim before io.save_or_print(_) { container.read returned _ and conversion.convert returned _ }
+  claim before file_changes.save_by_writer(_) {
+    container.read returned _ and conversion.convert returned _
+  }
 
   check_distinct(input, output)
   file = read_packed(input.path()) catch e {
@@ -77,7 +90,11 @@ fn unpack(input: cli.FileOrDash, output: cli.FileOrDash) {
   }
 
   contents = container.read(file) catch problem { fail bad_input(input, problem.message) }
-  write_picture(contents, output.path()) catch e {
+  picture = conversion.convert(contents, format) catch problem {
+    fail bad_input(input, problem.message)
+  }
+
+  write_picture(picture, output.path()) catch e {
     fail match e {
       container.Problem(problem) => bad_input(input, problem.message)
       io.Error(reason) => Failure.write_failed("{reason}")
@@ -85,18 +102,22 @@ fn unpack(input: cli.FileOrDash, output: cli.FileOrDash) {
   }
 }
 
-fn write_picture(contents: container.Contents, path: Path?) {
-  header = netpbm.header(contents.shape)
+fn write_picture(picture: Output, path: Path?) {
   if path is some(name) and is_ordinary(name) {
     // Writing to such a file never waits, so another core can decode meanwhile.
     file_changes.save_by_writer(name, (edit out) => {
-      out.add(header)
-      unpacker.unpack_on_two_cores(contents, row => out.add(row))
+      var rows = printer.start(picture, bytes => out.add(bytes))
+      unpacker.unpack_on_two_cores(
+        picture.pixels,
+        row => rows.add_row(row, bytes => out.add(bytes)),
+      )
+      printer.end(picture, bytes => out.add(bytes))
     })
   } else {
     io.save_or_print(path, add => {
-      add(header)
-      unpacker.unpack(contents, add)
+      var rows = printer.start(picture, add)
+      unpacker.unpack(picture.pixels, row => rows.add_row(row, add))
+      printer.end(picture, add)
     })
   }
 }
@@ -141,7 +162,7 @@ fn bad_input(input: cli.FileOrDash, message: Str) -> Failure {
 fn run(command: Command) {
   match command {
     :pack(picture, packed) => pack(picture, packed)
-    :unpack(packed, picture) => unpack(packed, picture)
+    :unpack(packed, picture, options) => unpack(packed, picture, options.format)
   }
 }
 

@@ -4,6 +4,8 @@ import server/scenarios {
   run_command, write_file,
 }
 import ./drawings
+import ./png/header { Header }
+import ./png/plain
 
 const picture = "P6\n3 2\n255\nredredtanskyredtan"
 
@@ -101,10 +103,51 @@ test "whatever is wrong with a path, the exit code says which of the two it was"
 test "whatever fails, the output is the old one or the new one" with scenarios {
   with_tool(() => {
     write_file("packed", packed_picture())
-    check_all_or_nothing(each("pack in.ppm old", "unpack packed old"))
+    check_all_or_nothing(
+      each("pack in.ppm old", "unpack packed old", "unpack --format png packed old")
+    )
   })
 }
 
 test "two runs that write one file act as if one ran after the other" with scenarios {
   with_tool(() => check_concurrent("pack in.ppm old", "pack other.pgm old"))
+}
+
+const steps = "P7\nWIDTH 5\nHEIGHT 2\nDEPTH 1\nMAXVAL 3\nTUPLTYPE GRAYSCALE\nENDHDR\n"
+const step_samples: List<u8> = [1, 2, 3, 3, 1, 2, 1, 1, 3, 2]
+
+test "a Netpbm picture can be unpacked as a PNG" with scenarios {
+  with_tool(() => {
+    write_file("steps.pam", concat([steps, step_samples]))
+    expect run_command("pack steps.pam steps.fcp") == CommandResult {}
+    expect run_command("unpack --format png steps.fcp steps.out") == CommandResult {}
+
+    file = read_file_bytes("steps.out") else []
+    expect plain.chunks_of(file).map(chunk => chunk.name) == ["IHDR", "IDAT", "IEND"]
+    expect plain.chunks_of(file)[0].data == [0, 0, 0, 5, 0, 0, 0, 2, 2, 0, 0, 0, 0]
+    header = Header { width: 5, height: 2, color_type: :gray, depth: :bits2 }
+    expect plain.raster_in(file, header) == step_samples
+  })
+}
+
+test "a picture that a PNG can't hold is refused before anything is written" with scenarios {
+  with_tool(() => {
+    odd = each("P6\n2 1\n100\nABCabc", "P5\n1 2\n15\n\nA")
+    expect run_command("pack - odd.fcp", input: odd) == CommandResult {}
+    refused = run_command("unpack --format png odd.fcp {each("-", "old")}")
+    expect refused.exit_code == 1 and refused.stdout == "" and refused.stderr.contains("maximum")
+    expect read_file("old") == "old"
+    expect run_command("unpack --format netpbm odd.fcp -") == CommandResult { stdout: odd }
+  })
+}
+
+test "only the option chooses a format, and only png or netpbm" with scenarios {
+  with_tool(() => {
+    write_file("packed", packed_picture())
+    expect run_command("unpack packed out.png") == CommandResult {}
+    expect read_file("out.png") == picture
+
+    refused = run_command("unpack --format {each("gif", "PNG", "ppm", "p")} packed -")
+    expect refused.exit_code == 2 and refused.stdout == ""
+  })
 }

@@ -1,5 +1,6 @@
 // A PNG's header, and the shape that its pixels are packed in. That's the shape of a Netpbm picture
 // with the same samples, where an index counts as a shade of gray.
+import /src/palette { Color }
 import /src/picture { Form, MaxSample, Shape, Side, max_side }
 
 must not panic
@@ -63,4 +64,9 @@ pub type Columns = Int where 0 <= it <= max_side
 // How many bytes this many pixels take in a PNG's row.
 pub fn Header.size_of(self, pixels: Columns) -> Size {
   (pixels * @color_type.form.channels * @depth.bits).ceil_div(8)
+}
+
+// Whether no sample is above the maximum. Below 8 bits, a color is a single sample.
+pub fn Header.can_hold(self, colors: [Color]) -> Bool {
+  @depth.bits >= 8 or colors.all(color => color <= @depth.max_sample)
 }

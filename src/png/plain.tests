@@ -2,7 +2,6 @@
 // modules.
 import crc
 import random
-import /src/zlib/format
 import /src/zlib/inflater { Inflater }
 import ./header { Header }
 
