@@ -2,8 +2,6 @@
 import ./container { Contents }
 import ./png/header { Header }
 
-must not panic
-
 pub type Format = png | netpbm
 
 pub table Problem | message: Str {
@@ -15,6 +13,8 @@ pub table Problem | message: Str {
 pub data Output { pixels: Contents, png: Header? }
 
 pub fn convert(take contents: Contents, format: Format?) -> Output fails Problem {
+  claim never panics
+
   match format else :netpbm {
     :png => Output { png: png_header(contents), pixels: contents }
     :netpbm => Output { pixels: contents, png: none }

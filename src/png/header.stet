@@ -3,8 +3,6 @@
 import /src/palette { Color }
 import /src/picture { Form, MaxSample, Shape, Side, max_side }
 
-must not panic
-
 pub table ColorType | code: u8 | form: Form {
   gray              | 0        | :pgm
   rgb               | 2        | :ppm

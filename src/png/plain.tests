@@ -7,6 +7,13 @@ import ./header { Header }
 
 pub data Chunk { name: Text, data: List<u8> = [] }
 
+pub fn bytes_of(chunks: [Chunk]) -> List<u8> {
+  chunks.flat_map(chunk => {
+    named = concat([chunk.name, chunk.data])
+    concat([u32(chunk.data.size).be_bytes(), named, crc.crc32(0, named).be_bytes()])
+  })
+}
+
 pub fn chunks_of(file: [u8]) -> List<Chunk> {
   expect file.starts_with([137, 80, 78, 71, 13, 10, 26, 10])
   var found = List<Chunk>(), at = 8

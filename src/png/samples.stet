@@ -2,8 +2,6 @@
 // raster, each has a byte to itself. Larger samples are the same in both.
 import ./header { Depth }
 
-must not panic
-
 // Adds a raster's samples to a row. They mustn't be above the depth's largest value.
 pub fn squeeze(samples: [u8], depth: Depth, edit row: List<u8>) {
   match depth {
