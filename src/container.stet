@@ -1,7 +1,8 @@
 // The layout of a packed file:
 //
 //   3 bytes    "FCP"
-//   1 byte     the format's version
+//   1 byte     the format's version, which is 1 for a Netpbm picture and 2 for a PNG
+//   outline    only for a PNG: a varint, and that many bytes, as src/png/outline.stet describes
 //   5 varints  the Netpbm form, width, height, maximum sample value and number of colors
 //   palette    each color, as the bytes of a pixel
 //   body       the arithmetic coder's output
@@ -12,7 +13,8 @@ import ./palette { Color, ColorCount, max_colors }
 import ./picture { Form, MaxSample, Shape, Side }
 
 const magic = "FCP"
-const version = 1
+const netpbm_version = 1
+const png_version = 2
 pub const header_start = magic.size + 1
 const checksum_size = 4
 
@@ -24,18 +26,21 @@ pub table Problem | message: Str {
   bad_body        | "damaged: its pixels don't match its header"
 }
 
-pub data Contents { shape: Shape, colors: List<Color>, body: [u8] }
+// The outline is empty unless a PNG was packed.
+pub data Contents { shape: Shape, colors: List<Color>, body: [u8], outline: [u8] = [] }
   where 1 <= colors.size <= max_colors
 
 pub fn write(contents: Contents) -> List<u8> {
-  claim if read(result) returns back { back.shape == contents.shape and back.body == contents.body }
+  claim if read(result) returns back {
+    back.shape == contents.shape and back.body == contents.body and back.outline == contents.outline
+  }
 
-  Contents { shape, colors, body } = contents
+  Contents { shape, colors, body, outline } = contents
   header = Header { shape, color_count: colors.size }
-  var file = concat([magic, [version]])
+  var file = write_opening(outline)
   header.put(edit file)
   for done, color in colors {
-    invariant file.size == header_start + header.bytes().size + done * shape.color_size()
+    invariant file.size == opening(outline).size + header.bytes().size + done * shape.color_size()
 
     file.extend(color.le_bytes()[..shape.color_size()])
   }
@@ -48,13 +53,17 @@ pub fn write(contents: Contents) -> List<u8> {
 pub fn read(file: [u8]) -> Contents fails Problem {
   claim never panics
   claim if succeeds { has_right_checksum(file) }
-  claim every header: Header {
-    end = file.size - checksum_size
+  claim every header: Header, outline: List<u8> {
+    (opened, end) = (opening(outline).size, file.size - checksum_size)
     if succeeds
-        and end >= header_start
-        and file[..end][header_start..].starts_with(header.bytes()) {
-      start = header_start + header.bytes().size + header.color_count * header.shape.color_size()
-      result.shape == header.shape and start <= end and result.body == file[start..end]
+        and end >= opened
+        and file[..end].starts_with(opening(outline))
+        and file[..end][opened..].starts_with(header.bytes()) {
+      start = opened + header.bytes().size + header.color_count * header.shape.color_size()
+      result.shape == header.shape
+        and result.outline == outline
+        and start <= end
+        and result.body == file[start..end]
     }
   }
 
@@ -63,23 +72,59 @@ pub fn read(file: [u8]) -> Contents fails Problem {
 
   checked = file[..file.size - checksum_size]
   var at = header_start
+  outline = read_outline(checked, edit at)
   Header { shape, color_count } = Header.read(checked, edit at)
   color_size = shape.color_size()
   body_start = at + color_count * color_size
   stored = checked.slice(at, body_start) else fail :bad_header
   colors = List.filled_by(color_count, i => palette.color_at(stored, i, color_size))
-  Contents { shape, colors, body: checked[body_start..] }
+  Contents { shape, colors, body: checked[body_start..], outline }
 }
 
-// Refuses what isn't a packed file of this version. It only needs the bytes before the header.
+// Refuses what isn't a packed file of a known version. It only needs the first `header_start`
+// bytes.
 pub fn check_start(file: [u8]) fails Problem {
   if not file.starts_with(magic) { fail :not_packed }
-  if file.get(magic.size) is some(found) and found != version { fail :other_version }
+  if file.get(magic.size) is some(found) and found != netpbm_version and found != png_version {
+    fail :other_version
+  }
 }
 
 fn has_right_checksum(file: [u8]) -> Bool {
   end = file.size - checksum_size
   end >= 0 and file.load_le32(end) == crc.crc32(0, file[..end])
+}
+
+// The bytes before the header.
+spec fn opening(outline: [u8]) -> [u8] {
+  if outline.size == 0 { return magic.bytes + [netpbm_version] }
+  magic.bytes + [png_version] + leb128.encoding(outline.size) + outline
+}
+
+fn write_opening(outline: [u8]) -> List<u8> {
+  claim result == opening(outline)
+
+  if outline.is_empty() { return concat([magic, [netpbm_version]]) }
+  var file = concat([magic, [png_version]])
+  leb128.put(edit file, u64(outline.size))
+  file.extend(outline)
+  file
+}
+
+fn read_outline(bytes: [u8], edit at: Int) -> [u8] fails Problem {
+  proved require at == header_start
+  claim every written: List<u8> {
+    if succeeds and bytes.starts_with(opening(written)) {
+      result == written and at == opening(written).size
+    }
+  }
+
+  if bytes.get(magic.size) != png_version { return [] }
+  size = read_field(bytes, edit at)
+  outline = bytes.slice(at, at + size) else fail :bad_header
+  if outline.is_empty() { fail :bad_header }
+  at += size
+  outline
 }
 
 data Header { shape: Shape, color_count: ColorCount }

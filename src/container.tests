@@ -11,9 +11,19 @@ test "the layout, worked by hand" {
   expect sample() == with_checksum(concat(["FCP", [1], fields, [1, 2, 3, 4, 5, 6], [7, 8]]))
 }
 
+test "a PNG's outline comes first, in version 2" {
+  file = write(Contents { ..read(sample()), outline: [5, 6, 7] })
+  expect file == with_checksum(concat(["FCP", [2, 3, 5, 6, 7], sample()[4..sample().size - 4]]))
+}
+
+test "an outline that's empty or runs past the end is refused" {
+  rest = sample()[4..sample().size - 4].list()
+  expect read(with_checksum(concat(["FCP", [2, each(0, 100)], rest]))) fails :bad_header
+}
+
 test "what was written reads back" (any_shape: Shape, first: u8, more: List<u8>, body: List<u8>) {
   colors = concat([[first], more]).map(byte => u64(byte) << (8 * any_shape.color_size() - 8))
-  contents = Contents { shape: any_shape, colors, body }
+  contents = Contents { shape: any_shape, colors, body, outline: more.repeat(each(0, 1, 200)) }
   file = write(contents)
   expect read(file) == contents
 }
@@ -33,7 +43,7 @@ test "a file with any bit flipped, or cut or extended anywhere, is refused" {
 
 test "other files and other versions are told apart from damage" {
   expect read("P6 1 1 255 abc") fails :not_packed
-  expect read(concat(["FCP", [2], "later"])) fails :other_version
+  expect read(concat(["FCP", [each(0, 3)], "later"])) fails :other_version
   expect read("FCP") fails :bad_checksum
 }
 

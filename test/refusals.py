@@ -33,5 +33,5 @@ for header in [b"P5 #note\n2 1 255 ", b"P7\n#\nWIDTH 2\nHEIGHT 1\nDEPTH 1\nMAXVA
             check("pack", header[:size], filler)
 
 # A picture that's given to the wrong command, and a packed file of another version.
-for start in [b"", b"P5 32768 32768 255 ", b"FC", b"FCP\2"]:
+for start in [b"", b"P5 32768 32768 255 ", b"FC", b"FCP\3"]:
     check("unpack", start, b"\0")
