@@ -7,9 +7,10 @@ pub type Printer { png: Writer? }
 
 // Hands over what comes before the pixels.
 pub fn start<E>(output: Output, add: fn([u8]) fails E) -> Printer fails E {
-  if output.png is some(header) {
-    add(writer.start(header))
-    Printer { png: Writer.new(header) }
+  if output.png is some(png) {
+    add(writer.start(png.header))
+    add(png.before)
+    Printer { png: Writer.new(png.header) }
   } else {
     add(netpbm.header(output.pixels.shape))
     Printer { png: none }
@@ -22,5 +23,8 @@ pub inline fn Printer.add_row<E>(edit self, row: [u8], add: fn([u8]) fails E) fa
 
 // Hands over what comes after the pixels.
 pub fn end<E>(output: Output, add: fn([u8]) fails E) fails E {
-  if output.png is not none { add(writer.end()) }
+  if output.png is some(png) {
+    add(png.after)
+    add(writer.end())
+  }
 }
