@@ -2,6 +2,8 @@
 // modules.
 import crc
 import random
+import /src/zlib/deflater
+import /src/zlib/format
 import /src/zlib/inflater { Inflater }
 import ./header { Header }
 
@@ -66,6 +68,55 @@ pub fn raster_in(file: [u8], header: Header) -> List<u8> {
   }
 
   raster
+}
+
+// The pass that each pixel of an interlaced picture is in.
+const adam7: List<Text> = [
+  "16462646", "77777777", "56565656", "77777777", "36463646", "77777777", "56565656", "77777777",
+]
+
+// A picture's rows before they're compressed. They take turns with the filters, and any spare bits
+// are set.
+pub fn filtered_rows(header: Header, raster: [u8], is_interlaced: Bool) -> List<u8> {
+  var all = List<u8>(), filter = header.width
+  for pass in "1234567".bytes {
+    var above = List<u8>()
+    for y in 0..header.height {
+      var samples = List<u8>()
+      for x in 0..header.width {
+        if pass != if is_interlaced { adam7[y % 8][x % 8] } else { '1' } { continue }
+        samples.extend(raster.chunk(y * header.width + x, header.shape().color_size()))
+      }
+
+      if samples.is_empty() { continue }
+      row = row_of(samples, min(header.depth.bits, 8))
+      filter = (filter + 1) % 5
+      all.push(u8(filter))
+      for at, byte in row { all.push(byte -% guess(header, filter, row, above, at)) }
+      above = row
+    }
+  }
+
+  all
+}
+
+fn row_of(samples: [u8], bits: Int) -> List<u8> {
+  samples.chunks(8 / bits).map(group => {
+    var byte = 0
+    for i in 0..8 / bits {
+      byte = (byte << bits) + (Int(group.get(i) else 255) % (1 << bits))
+    }
+
+    u8(byte)
+  })
+}
+
+pub fn compressed(bytes: [u8]) -> List<u8> {
+  concat([
+    deflater.header,
+    deflater.compress(bytes, 0, 0, true),
+    format.adler32(1, bytes).be_bytes(),
+  ])
 }
 
 // The same picture, cut down to a size that's quick to test.
