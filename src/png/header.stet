@@ -21,7 +21,7 @@ pub table Depth | bits: Bits | max_sample: MaxSample {
   bits16        | 16         | 65535
 }
 
-table is_allowed(color_type: ColorType, depth: Depth) -> Bool {
+pub table is_allowed(color_type: ColorType, depth: Depth) -> Bool {
   :indexed          | :bits16           => false
   :gray or :indexed | _                 => true
   _                 | :bits8 or :bits16 => true

@@ -119,6 +119,29 @@ pub fn compressed(bytes: [u8]) -> List<u8> {
   ])
 }
 
+pub fn file_of(chunks: [Chunk]) -> List<u8> {
+  concat([[137, 80, 78, 71, 13, 10, 26, 10], bytes_of(chunks)])
+}
+
+// The chunks of a picture with no others than it needs. A palette has every index's color.
+pub fn chunks_for(header: Header, raster: [u8], is_interlaced: Bool = false) -> List<Chunk> {
+  fields = concat([header.bytes()[..12], [u8(Int(is_interlaced))]])
+  var chunks: List<Chunk> = [Chunk { name: "IHDR", data: fields }]
+  if header.color_type is :indexed {
+    chunks.push(Chunk {
+      name: "PLTE",
+      data: List.filled_by(3 << header.depth.bits, i => u8(i % 9)),
+    })
+  }
+
+  chunks.push(Chunk {
+    name: "IDAT",
+    data: compressed(filtered_rows(header, raster, is_interlaced)),
+  })
+
+  chunks + [Chunk { name: "IEND" }]
+}
+
 // The same picture, cut down to a size that's quick to test.
 pub fn small(header: Header) -> Header {
   Header { ..header, width: 1 + header.width % 19, height: 1 + header.height % 11 }

@@ -4,6 +4,7 @@ pub table Problem   | message: Str {
   trailing_bytes    | "there's more data after the PNG's end"
   bad_checksum      | "the PNG is damaged: a chunk's checksum doesn't match"
   bad_header        | "the PNG's header is missing or impossible"
+  bad_side          | "the width and height must be from 1 to 16,777,216"
   bad_chunk         | "a chunk of the PNG has an impossible name or size"
   unknown_chunk     | "the PNG has an unknown critical chunk"
   misplaced_chunk   | "a critical chunk of the PNG is repeated or out of place"
