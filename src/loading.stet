@@ -2,10 +2,14 @@
 import cores
 import io
 import system
+import ./gatherer { Gatherer }
 import ./grid { Grid, GridBuilder, are_pieces_of, piece_count, piece_of }
 import ./netpbm { Problem }
 import ./picture { Shape }
 import ./piece { Piece, piece_size }
+import ./png/chunks { signature }
+import ./png/problem as png_problem
+import ./png/reader as png
 
 // A smaller file isn't worth starting the other cores for.
 const large_file_size = 1 << 20
@@ -19,26 +23,51 @@ pub spec fn ends_with_pixels(file: [u8], grid: Grid) -> Bool {
   start >= 0 and grid.shows(file[start..])
 }
 
+// Only a PNG has an outline.
+pub data Picture { grid: Grid, outline: List<u8> = [] }
+
 // Reads standard input if there's no path.
-pub fn load(path: Path?, large_size: Size = large_file_size) -> Grid {
-  // Each pixel's palette number stands for exactly its color in the input, unless that's changed
-  // while it's being read.
+pub fn load(path: Path?, large_size: Size = large_file_size) -> Picture {
+  // Unless it's a PNG, each pixel's palette number stands for exactly its color in the input, if
+  // that isn't changed while it's being read.
   claim never uses files except [files.read]
   claim every contents: List<u8> {
     every io.reader_or_stdin(_) returned input {
-      if succeeds and io.holds(input.name, contents) { ends_with_pixels(contents, result) }
+      if succeeds and io.holds(input.name, contents) and not contents.starts_with(signature) {
+        ends_with_pixels(contents, result.grid) and result.outline.is_empty()
+      }
     }
   }
 
   var reader = io.reader_or_stdin(path)
+  _ = reader.fill(signature.size)
+  if reader.buffered().starts_with(signature) { return load_png(edit reader) }
 
   // A pipe has no size, and a name such as /dev/fd/3 may only be readable in order.
   if path is some(name) and reader.size() is some(size) and size >= large_size {
-    file = io.open(name) catch _ { return load_in_order(edit reader) }
-    if file.size() == size and reader.position() == 0 { return load_on_all_cores(file, size) }
+    file = io.open(name) catch _ { return Picture { grid: load_in_order(edit reader) } }
+    if file.size() == size and reader.position() == 0 {
+      return Picture { grid: load_on_all_cores(file, size) }
+    }
   }
 
-  load_in_order(edit reader)
+  Picture { grid: load_in_order(edit reader) }
+}
+
+fn load_png(edit reader: io.Reader) -> Picture {
+  _ = reader.fill(png.start_size)
+  var decoder = png.Reader.new(reader.buffered())
+  var gatherer = Gatherer.new(decoder.shape())
+  reader.skip(png.start_size)
+  while not decoder.has_ended() {
+    _ = reader.fill(png.step_size)
+    reader.skip(decoder.step(reader.buffered()))
+    while decoder.advance() { gatherer.add(decoder.span()) }
+  }
+
+  if reader.fill(1) > 0 { fail png_problem.Problem.trailing_bytes }
+  grid = gatherer.finish()
+  Picture { outline: decoder.finish(grid.colors), grid }
 }
 
 fn load_in_order(edit reader: io.Reader) -> Grid {

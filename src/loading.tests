@@ -1,11 +1,13 @@
 import system { FakeDisk }
 import ./drawings { gray, grid_of, raster_of }
+import ./png/header { Header }
+import ./png/plain
 
 with Fs, Disk, FileInfo, FileControl = FakeDisk.new()
 
 fn loaded(bytes: [u8], is_large: Bool) -> Grid {
   Fs.files["picture"] = copy bytes
-  load("picture", if is_large { 0 } else { bytes.size + 1 })
+  load("picture", if is_large { 0 } else { bytes.size + 1 }).grid
 }
 
 test "a picture of several pieces is read the same way in order and on all cores" {
@@ -33,4 +35,11 @@ test "a bad picture is refused, however it's read" {
   expect loaded("P5 2 1 255 a", is_large) fails Problem.missing_pixels
   expect loaded("P6 16777216 16777216 65535 a", is_large) fails Problem.missing_pixels
   expect loaded("P5 1 1 255 ab", is_large) fails Problem.trailing_bytes
+}
+
+test "a PNG gives the same grid as its samples do from Netpbm" (any_header: Header, seed: u64) {
+  header = plain.small(any_header)
+  raster = plain.any_raster(header, seed)
+  file = plain.file_of(plain.chunks_for(header, raster, each(false, true)))
+  expect loaded(file, each(false, true)) == grid_of(header.shape(), raster)
 }

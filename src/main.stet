@@ -10,6 +10,7 @@ import ./conversion { Format, Output }
 import ./loading
 import ./netpbm
 import ./packer
+import ./png/problem as png
 import ./printer
 import ./unpacker
 
@@ -33,7 +34,7 @@ spec fn is_not_the_input(path: Path?) -> Bool {
 data Options { command: Command }
 
 type Command =
-  | pack(picture: cli.FileOrDash, packed: cli.FileOrDash)  // pack a PGM, PPM or PAM picture
+  | pack(picture: cli.FileOrDash, packed: cli.FileOrDash)  // pack a PNG, PGM, PPM or PAM picture
   | unpack(packed: cli.FileOrDash, picture: cli.FileOrDash, Unpack)  // restore the picture
 
 data Unpack {
@@ -47,22 +48,23 @@ Unpack is cli.Cli { format as "--format" }
 type Failure = bad_input(Text) | cannot_start(Text) | write_failed(Text)
 
 fn pack(input: cli.FileOrDash, output: cli.FileOrDash) {
-  claim before packer.pack(packed_grid) {
-    any loading.load(_) returned loaded { loaded == packed_grid }
+  claim before packer.pack(grid, outline) {
+    any loading.load(_) returned loaded { loaded.grid == grid and loaded.outline == outline }
   }
 
   claim before io.save_or_print(_) { packer.pack returned _ }
   claim file_changes.save_by_writer never called
 
   check_distinct(input, output)
-  grid = loading.load(input.path()) catch e {
+  picture = loading.load(input.path()) catch e {
     fail match e {
       netpbm.Problem(problem) => bad_input(input, problem.message)
+      png.Problem(problem) => bad_input(input, problem.message)
       io.Error(reason) => Failure.cannot_start("{reason}")
     }
   }
 
-  packed = packer.pack(grid)
+  packed = packer.pack(take picture.grid, picture.outline)
   io.save_or_print(output.path(), add => add(packed)) catch e { fail Failure.write_failed("{e}") }
 }
 

@@ -5,7 +5,7 @@ import server/scenarios {
 }
 import ./drawings
 import ./png/header { Header }
-import ./png/plain
+import ./png/plain { Chunk }
 
 const picture = "P6\n3 2\n255\nredredtanskyredtan"
 
@@ -42,7 +42,7 @@ test "a dash is standard input or output, and a header comes back tidied" with s
 test "bad input exits with 1, and leaves the output alone" with scenarios {
   with_tool(() => {
     expect run_command("pack - old", input: "GIF89a")
-      == refusal(1, "standard input: not a binary PGM, PPM or PAM picture")
+      == refusal(1, "standard input: not a PNG, or a binary PGM, PPM or PAM picture")
     expect run_command("unpack in.ppm old") == refusal(1, "in.ppm: not a packed picture")
 
     packed = packed_picture()
@@ -74,6 +74,7 @@ test "files that can't be read or written have their own exit codes" with scenar
     expect run_command("pack in.ppm x/y") == refusal(3, `"x/y": no such file or folder`)
     expect run_command("pack in.ppm").exit_code == 2
     expect run_command("--help").stdout.contains("usage")
+    expect run_command("--help").stdout.contains("PNG")
   })
 }
 
@@ -116,7 +117,7 @@ test "two runs that write one file act as if one ran after the other" with scena
 const steps = "P7\nWIDTH 5\nHEIGHT 2\nDEPTH 1\nMAXVAL 3\nTUPLTYPE GRAYSCALE\nENDHDR\n"
 const step_samples: List<u8> = [1, 2, 3, 3, 1, 2, 1, 1, 3, 2]
 
-test "a Netpbm picture can be unpacked as a PNG" with scenarios {
+test "a Netpbm picture can be unpacked as a PNG, and that as Netpbm again" with scenarios {
   with_tool(() => {
     write_file("steps.pam", concat([steps, step_samples]))
     expect run_command("pack steps.pam steps.fcp") == CommandResult {}
@@ -127,6 +128,10 @@ test "a Netpbm picture can be unpacked as a PNG" with scenarios {
     expect plain.chunks_of(file)[0].data == [0, 0, 0, 5, 0, 0, 0, 2, 2, 0, 0, 0, 0]
     header = Header { width: 5, height: 2, color_type: :gray, depth: :bits2 }
     expect plain.raster_in(file, header) == step_samples
+
+    expect run_command("pack steps.out again.fcp") == CommandResult {}
+    expect run_command("unpack --format netpbm again.fcp -").stdout.bytes
+      == concat(["P5\n5 2\n3\n", step_samples])
   })
 }
 
@@ -149,5 +154,49 @@ test "only the option chooses a format, and only png or netpbm" with scenarios {
 
     refused = run_command("unpack --format {each("gif", "PNG", "ppm", "p")} packed -")
     expect refused.exit_code == 2 and refused.stdout == ""
+  })
+}
+
+const sprite = Header { width: 3, height: 2, color_type: :indexed, depth: :bits4 }
+const indexes: List<u8> = [3, 0, 0, 3, 1, 0]
+
+// It's interlaced, and its palette has a repeated entry and an unused one.
+fn sprite_chunks() -> List<Chunk> {
+  [first, _, pixels, last] = plain.chunks_for(sprite, indexes, true) else panic("there are four")
+  [
+    first,
+    Chunk { name: "gAMA", data: [0, 1, 2, 3] },
+    Chunk { name: "PLTE", data: "redredtansky" },
+    Chunk { name: "prVT", data: "unsafe to copy" },
+    Chunk { name: "tRNS", data: [0] },
+    pixels,
+    Chunk { name: "tEXt", data: "a note" },
+    last,
+  ]
+}
+
+test "a PNG comes back with its indexes, its palette and its kept chunks" with scenarios {
+  with_tool(() => {
+    given = sprite_chunks()
+    write_file("sprite.pgm", plain.file_of(given))
+    expect run_command("pack {each("sprite.pgm", "-")} packed", input: plain.file_of(given))
+      == CommandResult {}
+    expect run_command("unpack {each("", "--format png ")}packed out.ppm") == CommandResult {}
+
+    file = read_file_bytes("out.ppm") else []
+    found = plain.chunks_of(file)
+    expect found[0].data == sprite.bytes() and plain.raster_in(file, sprite) == indexes
+    expect found[1..] == [given[1], given[2], given[4], found[4], given[6], given[7]]
+  })
+}
+
+test "a bad PNG exits with 1, says what's wrong, and leaves the output alone" with scenarios {
+  with_tool(() => {
+    file = plain.file_of(sprite_chunks())
+    expect run_command("pack - old", input: file[..each(8, 40, file.size - 1)])
+      == refusal(1, "standard input: the PNG ends too soon")
+    expect run_command("pack - -", input: file + [0])
+      == refusal(1, "standard input: there's more data after the PNG's end")
+    expect read_file("old") == "old"
   })
 }

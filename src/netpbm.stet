@@ -4,7 +4,7 @@ import ./picture { Form, MaxSample, Shape, Side }
 must not panic
 
 pub table Problem | message: Str {
-  unknown_format  | "not a binary PGM, PPM or PAM picture"
+  unknown_format  | "not a PNG, or a binary PGM, PPM or PAM picture"
   bad_header      | "the picture's header is malformed"
   bad_side        | "the width and height must be from 1 to 16,777,216"
   bad_max_sample  | "the maximum sample value must be from 1 to 65,535"
