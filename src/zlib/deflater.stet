@@ -13,7 +13,7 @@ const max_length = 258
 const hash_bits = 15
 
 // How many earlier places are tried for a match.
-const max_tries = 128
+const max_tries = 512
 
 // Compresses the bytes from `start` on. A match is always looked for at the likely distance, such
 // as that of the row above.
@@ -105,5 +105,5 @@ inline fn Match.improve(edit self, bytes: [u8], place: Size, at: Size, wanted: [
   if needed > wanted.size or bytes[place + needed - 1] != wanted[needed - 1] { return }
 
   length = wanted.common_prefix(bytes[place..]).size
-  if length >= max(needed, 1) { self = Match { length, distance } }
+  if length >= needed { self = Match { length, distance } }
 }
