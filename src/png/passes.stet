@@ -36,13 +36,15 @@ pub fn Pattern.size_in(self, header: Header) -> Size {
 pub type Pass {
   pub readonly pattern: Pattern,
   pub inflater: Inflater,
-  header: Header,
+  pub readonly header: Header,
   line: List<u8>,  // The start of this row, and the rest of the one above.
   filter: Filter = :plain,
   // The latest span and the one above it, each after a margin.
-  span: List<u8> = [],
-  above: List<u8> = [],
+  span: List<u8> = List.filled(8, u8(0)),
+  above: List<u8> = List.filled(8, u8(0)),
 }
+  claim @line.size == @header.size_of(@pattern.columns_before(@header.width))
+  claim min(@span.size, @above.size) >= @header.shape().color_size()
 
 // The inflater has to be at the start of the pass.
 pub fn Pass.new(header: Header, pattern: Pattern, take inflater: Inflater) -> Pass {
@@ -51,7 +53,7 @@ pub fn Pass.new(header: Header, pattern: Pattern, take inflater: Inflater) -> Pa
 }
 
 // Sets `pixels` to a row's next columns, unless the input doesn't have them yet. Columns are
-// counted within the pass, and the first has to start on a whole byte.
+// counted within the pass.
 pub fn Pass.read(
   edit self,
   input: [u8],
@@ -59,6 +61,12 @@ pub fn Pass.read(
   count: Columns,
   edit pixels: List<u8>,
 ) -> Bool fails Problem {
+  proved require first % 8 == 0, count >= 1, first + count <= @pattern.columns_before(@header.width)
+  claim never panics
+  claim terminates
+  claim if succeeds and result { pixels.size == count * @header.shape().color_size() }
+  claim if succeeds and not result { pixels == old pixels }
+
   (at, size) = (@header.size_of(first), @header.size_of(count))
   filter_size = Int(at == 0)
   if not fill(edit @inflater, input, u32(filter_size + size)) { return false }

@@ -28,6 +28,8 @@ pub type Reader {
 
 // Reads the file's first `start_size` bytes, whose signature has been recognized.
 pub fn Reader.new(start: [u8], pace: Pace = Pace {}) -> Reader fails Problem {
+  claim never panics
+  claim terminates
   claim if succeeds { start.size >= start_size }
 
   if start.size < start_size { fail :cut_short }
@@ -55,6 +57,8 @@ pub fn Reader.has_ended(self) -> Bool { @last_role == :end }
 // Reads some of the file's next bytes, and returns how many. It has to be given at least
 // `step_size`, unless the file has fewer.
 pub fn Reader.step(edit self, bytes: [u8]) -> Size fails Problem {
+  claim never panics
+  claim terminates
   claim if succeeds { 1 <= result <= bytes.size }
 
   chunk = @chunk else return @start_chunk(bytes)
@@ -107,6 +111,9 @@ pub fn Reader.span(self) -> [u8] { @scanner.span }
 
 // Returns the outline, given all the colors that the raster had.
 pub fn Reader.finish(take self, colors: [Color]) -> List<u8> fails Problem {
+  claim never panics
+  claim terminates
+
   if not outline.read(@outline, @shape()).allows(colors) { fail :bad_index }
   take @outline
 }

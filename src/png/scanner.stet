@@ -19,13 +19,18 @@ pub type Scanner {
   is_interlaced: Bool,
   pace: Pace,
   input: List<u8> = [],
-  is_whole: Bool = false,
+  pub readonly is_whole: Bool = false,
   passes: List<Pass> = [],
   x: Columns = 0,
   y: Columns = 0,
   pub readonly span: List<u8> = [],
   scattered: List<u8> = [],  // The part of the span that one pass has.
-} where x < header.width, y <= header.height
+}
+  claim @x < @header.width, @x % 64 == 0, @y < @header.height or (@y == @header.height and @x == 0)
+  claim every pass in @passes { pass.header == @header }
+
+// How many of the picture's pixels have yet to be given.
+pub spec fn Scanner.pixels_left(self) -> Int { (@header.height - @y) * @header.width - @x }
 
 pub fn Scanner.new(header: Header, is_interlaced: Bool, pace: Pace) -> Scanner {
   Scanner { header, is_interlaced, pace }
@@ -38,6 +43,12 @@ pub fn Scanner.end_input(edit self) { @is_whole = true }
 // Moves `span` on to the raster's next bytes. It's false if that takes more input, or after
 // `end_input`, if the data had just the picture's pixels and they've all been given.
 pub fn Scanner.advance(edit self) -> Bool fails Problem {
+  claim never panics
+  claim terminates
+  claim if succeeds and result { @has_advanced(old self) }
+  claim if succeeds and not result { @pixels_left() == (old self).pixels_left() }
+  claim if succeeds and not result and @is_whole { @pixels_left() == 0 }
+
   if not @is_whole and (@is_interlaced or @input.size < @pace.batch_size) { return false }
   if @passes.is_empty() { @passes = find_passes(@header, @is_interlaced, @input) }
 
@@ -54,8 +65,20 @@ pub fn Scanner.advance(edit self) -> Bool fails Problem {
   false
 }
 
+// Whether the span has the next pixels, and at least one.
+pub spec fn Scanner.has_advanced(self, before: Scanner) -> Bool {
+  0 <= @pixels_left() < before.pixels_left()
+    and @span.size == (before.pixels_left() - @pixels_left()) * @header.shape().color_size()
+}
+
 // Only the last pass can find too little input, since the others' bytes have been seen already.
 fn Scanner.read_span(edit self) -> Bool fails Problem {
+  proved require @y < @header.height
+  claim never panics
+  claim @passes.size == old @passes.size
+  claim if succeeds and result { @has_advanced(old self) }
+  claim if succeeds and not result { @x == old @x and @y == old @y }
+
   (end, size) = (min(@x + @pace.span_width, @header.width), @header.shape().color_size())
   resize(edit @span, (end - @x) * size)
   for edit pass in @passes {
@@ -81,6 +104,10 @@ fn scatter(pixels: [u8], size: ColorSize, pattern: Pattern, edit span: [u8]) {
 
 // Each pass starts where the one before it ends, which can only be found by decompressing that.
 fn find_passes(header: Header, is_interlaced: Bool, input: [u8]) -> List<Pass> fails Problem {
+  claim if succeeds {
+    result.size >= 1 and every pass in result { pass.header == header }
+  }
+
   var found = List<Pass>(), scout = Inflater.new(), left = 0
   for pattern in Pattern.all {
     if (pattern is :whole) == is_interlaced { continue }
