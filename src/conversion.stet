@@ -21,6 +21,30 @@ pub data Output { pixels: Contents, png: Outline? }
 // With no format, it's the one that was packed.
 pub fn convert(take contents: Contents, format: Format?) -> Output fails Problem {
   claim never panics
+  claim terminates
+  claim if succeeds {
+    (result.png is not none) == (format == :png or (format is none and contents.outline.size > 0))
+  }
+
+  // For a PNG, no sample is scaled or cut.
+  claim if succeeds and result.png is some(png) {
+    result.pixels == contents and png.header.suits(contents.shape) and has_no_excess(contents)
+  }
+
+  // A Netpbm picture is only refused if a PNG can't hold it.
+  claim if contents.outline.is_empty() {
+    succeeds == (format != :png or (has_png_maximum(contents.shape) and has_no_excess(contents)))
+  }
+
+  // For Netpbm, only a PNG's palette changes, and each of its colors as it should.
+  claim if succeeds and result.png is none {
+    if contents.outline.is_empty() {
+      result.pixels == contents
+    } else {
+      outline.read(contents.outline, contents.shape) returns png
+        and are_converted(result.pixels, contents, png)
+    }
+  }
 
   if contents.outline.is_empty() {
     png: Outline? = if format == :png { Outline { header: png_header(contents) } } else { none }
@@ -33,6 +57,58 @@ pub fn convert(take contents: Contents, format: Format?) -> Output fails Problem
 
   colors = contents.colors.map(color => netpbm_color(color, png))
   Output { pixels: Contents { shape: netpbm_shape(png), colors, body: contents.body }, png: none }
+}
+
+spec fn has_png_maximum(shape: Shape) -> Bool {
+  shape.max_sample is 255 | 65535 or (shape.form.channels == 1 and shape.max_sample is 1 | 3 | 15)
+}
+
+// One of a color's samples, where 16 bits have their high byte first.
+spec fn sample(color: Color, shape: Shape, channel: Int) -> Int {
+  require 0 <= channel < 4
+
+  if shape.max_sample <= 255 { return u8.wrap(color >> (8 * channel)) }
+  u16.wrap(color >> (16 * channel)).swap_bytes()
+}
+
+// Whether a color has no more bytes than a pixel. All those from a file are like that.
+spec fn is_pixel(color: Color, shape: Shape) -> Bool { color.bit_width() <= 8 * shape.color_size() }
+
+spec fn has_no_excess(contents: Contents) -> Bool {
+  contents.shape.max_sample is 255 | 65535
+    or every color in contents.colors { color <= contents.shape.max_sample }
+}
+
+spec fn are_converted(netpbm: Contents, packed: Contents, png: Outline) -> Bool {
+  (from, to) = (packed.shape, netpbm.shape)
+  is_indexed = png.header.color_type is :indexed
+  (to.width, to.height) == (from.width, from.height)
+    and to.max_sample == (if is_indexed { 255 } else { from.max_sample })
+    and to.form.channels
+      == (if is_indexed { 3 } else { from.form.channels }) + Int(png.transparency is not none)
+    and netpbm.body == packed.body
+    and netpbm.colors.size == packed.colors.size
+    and every i, color in packed.colors { is_converted(netpbm.colors[i], to, color, png) }
+}
+
+spec fn is_converted(converted: Color, to: Shape, color: Color, png: Outline) -> Bool {
+  from = png.header.shape()
+  has_samples = if png.header.color_type is :indexed {
+    every c in 0..3 {
+      png.palette.get(3 * Int(color) + c) is some(byte) and sample(converted, to, c) == byte
+    }
+  } else {
+    every c in 0..from.form.channels { sample(converted, to, c) == sample(color, from, c) }
+  }
+
+  alpha = sample(converted, to, to.form.channels - 1)
+  has_alpha = match png.transparency {
+    none => true
+    some(:key(key)) => alpha == if color == key { 0 } else { to.max_sample }
+    some(:alphas(alphas)) => alpha == if color < alphas.size { alphas[color] } else { 255 }
+  }
+
+  not is_pixel(color, from) or (has_samples and has_alpha)
 }
 
 fn png_header(contents: Contents) -> Header fails Problem {
@@ -54,6 +130,11 @@ fn netpbm_shape(png: Outline) -> Shape {
 }
 
 fn netpbm_color(color: Color, png: Outline) -> Color {
+  proved require png.is_sound(),
+    png.header.color_type is not :indexed or color < png.palette.size / 3
+  claim never panics
+  claim is_converted(result, netpbm_shape(png), color, png)
+
   (opaque, size) = if png.header.color_type is :indexed {
     (palette.color_at(png.palette, Size(color), 3), 3)
   } else {

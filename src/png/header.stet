@@ -35,8 +35,15 @@ pub fn Header.shape(self) -> Shape {
   Shape { form: @color_type.form, width: @width, height: @height, max_sample: @depth.max_sample }
 }
 
-// The header of a PNG that holds the shape's samples as they are, if there is one.
+// Whether such a PNG holds the shape's samples as they are, with none scaled.
+pub spec fn Header.suits(self, shape: Shape) -> Bool {
+  (@width, @height, @color_type.form.channels) == (shape.width, shape.height, shape.form.channels)
+    and (1 << @depth.bits) - 1 == shape.max_sample
+}
+
 pub fn Header.of(shape: Shape, is_indexed: Bool) -> Header? {
+  claim if result is some(header) { header.suits(shape) }
+
   color_type: ColorType = match (shape.form.channels, is_indexed) {
     (1, true) => :indexed
     (_, true) => return none

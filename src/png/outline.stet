@@ -21,18 +21,30 @@ pub data Outline {
   transparency: Transparency? = none,
 }
 
+// Whether its parts suit its color type.
+pub spec fn Outline.is_sound(self) -> Bool {
+  @palette.size <= 3 * 256 and match @transparency {
+    none => true
+    some(:key(_)) => @header.color_type is :gray | :rgb
+    some(:alphas(_)) => @header.color_type is :indexed
+  }
+}
+
 pub fn start(header: Header) -> List<u8> { [u8(Int(header.color_type is :indexed))] }
 
 pub fn mark_pixels(edit bytes: List<u8>) { chunks.put("IDAT", [], edit bytes) }
 
 pub fn read(bytes: [u8], shape: Shape) -> Outline fails Problem {
   claim never panics
+  claim if succeeds { result.is_sound() and result.header.suits(shape) }
 
   (flag, all) = (bytes.first() else fail :cut_short, bytes[1..])
   if flag > 1 { fail :bad_header }
   var outline = Outline { header: Header.of(shape, flag == 1) else fail :bad_header }
   var is_after_pixels = false, rest = all
   while not rest.is_empty() {
+    invariant outline.is_sound(), outline.header.suits(shape)
+
     (name, data) = (chunks.read_head(rest).name, chunks.read_data(rest))
     next = rest[chunks.head_size + data.size + chunks.checksum_size..]
     match name {
