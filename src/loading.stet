@@ -60,14 +60,27 @@ fn load_png(edit reader: io.Reader) -> Picture {
   var gatherer = Gatherer.new(decoder.shape())
   reader.skip(png.start_size)
   while not decoder.has_ended() {
+    invariant awaits_rest(gatherer, decoder), not decoder.has_ended() or decoder.pixels_left() == 0
+
     _ = reader.fill(png.step_size)
     reader.skip(decoder.step(reader.buffered()))
-    while decoder.advance() { gatherer.add(decoder.span()) }
+    while decoder.advance() {
+      invariant awaits_rest(gatherer, decoder)
+
+      gatherer.add(decoder.span())
+    }
   }
 
   if reader.fill(1) > 0 { fail png_problem.Problem.trailing_bytes }
   grid = gatherer.finish()
   Picture { outline: decoder.finish(grid.colors), grid }
+}
+
+// Whether the gatherer lacks just the pixels that the decoder has yet to give.
+spec fn awaits_rest(gatherer: Gatherer, decoder: png.Reader) -> Bool {
+  shape = decoder.shape()
+  gatherer.shape == shape
+    and gatherer.raster.size + decoder.pixels_left() * shape.color_size() == shape.raster_size()
 }
 
 fn load_in_order(edit reader: io.Reader) -> Grid {

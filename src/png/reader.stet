@@ -25,12 +25,17 @@ pub type Reader {
   chunk: Progress? = none,
   last_role: Role? = none,
 }
+  claim @last_role != :end or @scanner.is_whole
 
 // Reads the file's first `start_size` bytes, whose signature has been recognized.
 pub fn Reader.new(start: [u8], pace: Pace = Pace {}) -> Reader fails Problem {
   claim never panics
   claim terminates
-  claim if succeeds { start.size >= start_size }
+  claim if succeeds {
+    start.size >= start_size
+      and result.pixels_left() == result.shape().pixel_count()
+      and not result.has_ended()
+  }
 
   if start.size < start_size { fail :cut_short }
   first = start[signature.size..]
@@ -51,6 +56,8 @@ fn read_header(data: [u8]) -> (Header, Bool) fails Problem {
 }
 
 pub fn Reader.shape(self) -> Shape { @scanner.header.shape() }
+
+pub spec fn Reader.pixels_left(self) -> Int { @scanner.pixels_left() }
 
 pub fn Reader.has_ended(self) -> Bool { @last_role == :end }
 
