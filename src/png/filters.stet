@@ -31,8 +31,22 @@ inline fn nearest_to_slope(left: u8, up: u8, corner: u8) -> u8 {
   }
 }
 
+// Whether these are the row's bytes, less the filter's guesses.
+pub spec fn is_filtered(
+  filtered: [u8],
+  filter: Filter,
+  row: [u8],
+  above: [u8],
+  margin: ColorSize,
+) -> Bool {
+  row.size == margin + filtered.size and above.size == row.size and every i, byte in filtered {
+    byte == row[margin + i] -% guess(filter, row[i], above[margin + i], above[i])
+  }
+}
+
 pub simd fn apply(filter: Filter, row: [u8], above: [u8], margin: ColorSize, edit filtered: [u8]) {
   require row.size == margin + filtered.size, above.size == row.size
+  claim is_filtered(filtered, filter, row, above, margin)
 
   // Each filter gets a loop of its own.
   match filter {
@@ -53,6 +67,12 @@ inline fn apply_as(filter: Filter, row: [u8], above: [u8], margin: ColorSize, ed
 // Fills in the row after its margin.
 pub fn undo(filter: Filter, filtered: [u8], above: [u8], margin: ColorSize, edit row: [u8]) {
   require row.size == margin + filtered.size, above.size == row.size
+  claim every original: List<u8> {
+    if is_filtered(filtered, filter, original, above, margin)
+        and original[..margin] == (old row)[..margin] {
+      row == original
+    }
+  }
 
   match filter {
     :plain => undo_as(:plain, filtered, above, margin, edit row)
@@ -64,7 +84,16 @@ pub fn undo(filter: Filter, filtered: [u8], above: [u8], margin: ColorSize, edit
 }
 
 inline fn undo_as(filter: Filter, filtered: [u8], above: [u8], margin: ColorSize, edit row: [u8]) {
+  proved require row.size == margin + filtered.size, above.size == row.size
+
   for i in 0..filtered.size {
+    invariant every original: List<u8> {
+      if is_filtered(filtered, filter, original, above, margin)
+          and original[..margin] == (old row)[..margin] {
+        row[..margin + i] == original[..margin + i]
+      }
+    }
+
     row[margin + i] = filtered[i] +% guess(filter, row[i], above[margin + i], above[i])
   }
 }
