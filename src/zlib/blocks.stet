@@ -5,12 +5,23 @@ import ./huffman { Length }
 
 pub type Token = literal(u8) | repeat(length: u16, distance: u16)
 
+// Far more than a block should have. It keeps the sums here from overflowing.
+const max_tokens = 1 << 30
+
+type Count = Int where 0 <= it <= max_tokens
+
 // The block brings its own codes, unless the fixed ones make it shorter.
 pub fn write(tokens: [Token], is_last: Bool, edit out: Writer) {
-  var literal_counts = List.filled(format.literal_symbols, 0)
-  var distance_counts = List.filled(format.distance_symbols, 0)
+  proved require tokens.size < max_tokens
+  claim never panics
+
+  var literal_counts = List.filled(format.literal_symbols, Count(0))
+  var distance_counts = List.filled(format.distance_symbols, Count(0))
   literal_counts[end_of_block] = 1
-  for token in tokens {
+  for done, token in tokens {
+    invariant every count in literal_counts { count <= done + 1 }
+    invariant every count in distance_counts { count <= done }
+
     match token {
       :literal(byte) => literal_counts[byte] += 1
       :repeat(length, distance) => {
@@ -20,19 +31,17 @@ pub fn write(tokens: [Token], is_last: Bool, edit out: Writer) {
     }
   }
 
-  literals = Code.best_for(literal_counts, huffman.max_length)
-  distances = Code.best_for(distance_counts, huffman.max_length)
-  var description = Writer.new()
-  describe(literals, distances, edit description)
-  own_cost = 8 * description.out.size
-    + description.pending
-    + literals.cost(literal_counts)
-    + distances.cost(distance_counts)
-
   out.put(Int(is_last), 1)
-  if own_cost < fixed_literals.cost(literal_counts) + fixed_distances.cost(distance_counts) {
+  fixed_cost = fixed_literals.cost(literal_counts) + fixed_distances.cost(distance_counts)
+  if Code.best_for(literal_counts, huffman.max_length) is some(literals)
+      and Code.best_for(distance_counts, huffman.max_length) is some(distances)
+      and describe(literals, distances) is some(description)
+      and description.sum(field => Int(field.bits))
+          + literals.cost(literal_counts)
+          + distances.cost(distance_counts)
+        < fixed_cost {
     out.put(2, 2)
-    describe(literals, distances, edit out)
+    for field in description { out.put(field.value, field.bits) }
     put_tokens(tokens, literals, distances, edit out)
   } else {
     out.put(1, 2)
@@ -62,20 +71,25 @@ fn put_tokens(tokens: [Token], literals: Code, distances: Code, edit out: Writer
 }
 
 fn symbol_for(ranges: [Range], value: u16) -> Size {
-  ranges.partition_point(range => range.first <= value) - 1
+  ranges[1..].partition_point(range => range.first <= value)
 }
 
-type Code { lengths: List<Length>, codes: List<u16> }
+type Code { lengths: List<Length>, codes: List<u16> } where codes.size == lengths.size
 
-const fixed_literals = Code.of(format.fixed_literal_lengths)
-const fixed_distances = Code.of(format.fixed_distance_lengths)
+const fixed_literals = Code.of(format.fixed_literal_lengths) else panic("it's complete")
+const fixed_distances = Code.of(format.fixed_distance_lengths) else panic("it's complete")
 
-fn Code.of(take lengths: List<Length>) -> Code {
-  Code { codes: huffman.codes_for(lengths) else panic("a bug: a code isn't complete"), lengths }
+fn Code.of(take lengths: List<Length>) -> Code? {
+  Code { codes: try huffman.codes_for(lengths), lengths }
 }
 
-// Huffman's code for symbols that come this often, or one near it with no code above the limit.
-fn Code.best_for(counts: [Int], limit: Length) -> Code {
+// Huffman's code for symbols that come this often, or one near it with no code above the limit. A
+// tree's code is always complete, but that's checked and not proved.
+fn Code.best_for(counts: [Count], limit: Length) -> Code? {
+  proved require 2 <= counts.size <= huffman.max_symbols
+  claim never panics
+  claim if result is some(code) { code.lengths.size == counts.size }
+
   // Some readers refuse a code of fewer than two symbols.
   var weights = copy counts
   for symbol in 0..2 {
@@ -83,35 +97,54 @@ fn Code.best_for(counts: [Int], limit: Length) -> Code {
   }
 
   loop {
-    depths = depths_in_tree(weights)
-    if depths.all(depth => depth <= limit) { return Code.of(depths.map(depth => Length(depth))) }
+    if depths_in_tree(weights, limit) is some(depths) { return Code.of(depths) }
 
     // More even weights make a flatter tree.
     for edit weight in weights { weight = weight.ceil_div(2) }
   }
 }
 
-data Tree { weight: Int, symbols: List<Int> }
+// Joins the two lightest trees until there's just one. It's none if that's deeper than the limit.
+fn depths_in_tree(weights: [Count], limit: Length) -> List<Length>? {
+  proved require 1 <= weights.size <= huffman.max_symbols
+  claim never panics
+  claim if result is some(depths) { depths.size == weights.size }
 
-fn depths_in_tree(weights: [Int]) -> List<Int> {
-  var depths = List.filled(weights.size, 0), trees = List<Tree>()
-  for symbol, weight in weights {
-    if weight > 0 { trees.push(Tree { weight, symbols: [symbol] }) }
-  }
+  // A tree is known by one of its symbols, and the others' totals are 0.
+  var totals = weights.map(weight => Size(weight)), depths = List.filled(weights.size, Length(0))
+  var trees = List.filled_by(weights.size, symbol => symbol)
+  for _ in 1..weights.count(weight => weight > 0) {
+    invariant totals.sum() <= weights.size * max_tokens
 
-  trees.sort_by(tree => -tree.weight)
-  while trees.pop() is some(first) and trees.pop() is some(second) {
-    joined = Tree { weight: first.weight + second.weight, symbols: first.symbols + second.symbols }
-    for symbol in joined.symbols { depths[symbol] += 1 }
-    trees.insert(trees.partition_point(tree => tree.weight > joined.weight), joined)
+    first = lightest(totals)
+    moved = replace(edit totals[first], 0)
+    second = lightest(totals)
+    totals[second] += moved
+    for symbol in 0..weights.size {
+      if trees[symbol] != first and trees[symbol] != second { continue }
+      if depths[symbol] >= limit { return none }
+      (trees[symbol], depths[symbol]) = (second, depths[symbol] + 1)
+    }
   }
 
   depths
 }
 
-fn Code.cost(self, counts: [Int]) -> Int {
+fn lightest(totals: [Size]) -> Size {
+  totals.find_min_by(total => (total == 0, total)) else panic("there are symbols")
+}
+
+fn Code.cost(self, counts: [Count]) -> Size {
+  proved require counts.size <= @lengths.size <= huffman.max_symbols
+  claim never panics
+
   var bits = 0
-  for symbol, count in counts { bits += count * @lengths[symbol] }
+  for symbol, count in counts {
+    invariant 0 <= bits <= symbol * max_tokens * huffman.max_length
+
+    bits += count * @lengths[symbol]
+  }
+
   bits
 }
 
@@ -122,46 +155,62 @@ inline fn Code.put(self, symbol: Int, edit out: Writer) {
 fn Code.put_in_range(self, first_symbol: Int, ranges: [Range], value: u16, edit out: Writer) {
   symbol = symbol_for(ranges, value)
   @put(first_symbol + symbol, edit out)
-  out.put(value - ranges[symbol].first, ranges[symbol].extra_bits)
+  out.put(Int(value) - ranges[symbol].first, ranges[symbol].extra_bits)
 }
 
-fn describe(literals: Code, distances: Code, edit out: Writer) {
+data Field { value: Int, bits: u8 } where bits <= 15
+
+// What tells a reader a block's own codes.
+fn describe(literals: Code, distances: Code) -> List<Field>? {
+  proved require literals.lengths.size + distances.lengths.size <= 2 * huffman.max_symbols
+  claim never panics
+  claim if result is some(fields) { fields.size <= 2000 }
+
   literal_lengths = without_last_zeros(literals.lengths)
   distance_lengths = without_last_zeros(distances.lengths)
   steps = steps_for(literal_lengths.list() + distance_lengths.list())
-  counts = List.filled_by(19, symbol => steps.count(step => step.symbol == symbol))
-  code = Code.best_for(counts, 7)
+  counts = List.filled_by(19, symbol => Count(steps.count(step => step.symbol == symbol)))
+  code = try Code.best_for(counts, 7)
   in_order = format.description_order.map(symbol => code.lengths[symbol])
   described = without_last_zeros(in_order)
 
-  out.put(literal_lengths.size - 257, 5)
-  out.put(distance_lengths.size - 1, 5)
-  out.put(described.size - 4, 4)
-  for length in described { out.put(length, 3) }
+  var fields: List<Field> = [
+    Field { value: literal_lengths.size - 257, bits: 5 },
+    Field { value: distance_lengths.size - 1, bits: 5 },
+    Field { value: described.size - 4, bits: 4 },
+  ]
+
+  for length in described { fields.push(Field { value: length, bits: 3 }) }
   for step in steps {
-    code.put(step.symbol, edit out)
-    out.put(step.extra, step.extra_bits)
+    fields.push(Field { value: code.codes[step.symbol], bits: code.lengths[step.symbol] })
+    fields.push(step.extra)
   }
+
+  fields
 }
 
 fn without_last_zeros(lengths: [Length]) -> [Length] {
-  lengths[..=(lengths.find_last_where(length => length > 0) else panic("a code has symbols"))]
+  last = lengths.find_last_where(length => length > 0) else return []
+  lengths[..=last]
 }
 
 // A symbol up to 15 is a length, 16 repeats the last length, and 17 and 18 are runs of zeros.
-data Step { symbol: Int, extra: Int = 0, extra_bits: Int = 0 }
+data Step { symbol: format.DescriptionSymbol, extra: Field = Field { value: 0, bits: 0 } }
 
 fn steps_for(lengths: [Length]) -> List<Step> {
+  claim never panics
+  claim result.size <= lengths.size
+
   var steps = List<Step>(), at = 0
   while at < lengths.size {
     length = lengths[at]
     run = lengths[at..].find_where(other => other != length) else lengths.size - at
     (step, covered) = if length == 0 and run >= 11 {
-      (Step { symbol: 18, extra: min(run, 138) - 11, extra_bits: 7 }, min(run, 138))
+      (Step { symbol: 18, extra: Field { value: min(run, 138) - 11, bits: 7 } }, min(run, 138))
     } else if length == 0 and run >= 3 {
-      (Step { symbol: 17, extra: run - 3, extra_bits: 3 }, run)
+      (Step { symbol: 17, extra: Field { value: run - 3, bits: 3 } }, run)
     } else if run >= 3 and lengths.get(at - 1) == length {
-      (Step { symbol: 16, extra: min(run, 6) - 3, extra_bits: 2 }, min(run, 6))
+      (Step { symbol: 16, extra: Field { value: min(run, 6) - 3, bits: 2 } }, min(run, 6))
     } else {
       (Step { symbol: length }, 1)
     }

@@ -40,12 +40,19 @@ test "every length and both ends of each range of distances read back" {
   expect_read_back(tokens)
 }
 
+test "any counts have a complete code" (first: Count, more: [Count; 18]) {
+  expect Code.best_for([first].list() + more.list(), each(Length(7), 15)) is not none
+}
+
 test "the commonest symbol gets the shortest code" {
-  expect Code.best_for([1, 0, 9, 4, 2], 15).lengths == [3, 0, 1, 2, 3]
-  expect Code.best_for([0, 0, 5], 15).lengths == [1, 0, 1]
+  expect Code.best_for([1, 0, 9, 4, 2], 15)?.lengths == [3, 0, 1, 2, 3]
+  expect Code.best_for([0, 0, 5], 15)?.lengths == [1, 0, 1]
 }
 
 test "however uneven the counts, no code is above the limit" {
   limit = each(Length(7), 15)
-  expect Code.best_for(List.filled_by(19, i => 1 << i), limit).lengths.all(n => 1 <= n <= limit)
+  counts: List<Count> = [
+    1, 1, 2, 3, 5, 8, 13, 21, 34, 55, 89, 144, 233, 377, 610, 987, 1597, 2584, 4181,
+  ]
+  expect Code.best_for(counts, limit) is some(code) and code.lengths.all(n => 1 <= n <= limit)
 }

@@ -18,13 +18,21 @@ const max_tries = 512
 // Compresses the bytes from `start` on. A match is always looked for at the likely distance, such
 // as that of the row above.
 pub fn compress(bytes: [u8], start: Size, likely_distance: Size, is_last: Bool) -> List<u8> {
+  claim never panics
+
   var finder = Finder { added: max(start - window_size, 0), likely_distance }
   var out = Writer.new(), tokens = List<Token>(), at = start
   while at < bytes.size {
+    invariant tokens.size < tokens_in_block or at >= bytes.size
+    invariant tokens.size <= tokens_in_block + max_length
+
     var found = finder.longest(bytes, at)
 
     // A literal is worth its cost if a longer match starts just after it.
     while min_length <= found.length < max_length {
+      invariant at + found.length <= bytes.size,
+        tokens.size < tokens_in_block + max(found.length, 1)
+
       next = finder.longest(bytes, at + 1)
       if next.length <= found.length { break }
       tokens.push(:literal(bytes[at]))
@@ -52,17 +60,22 @@ pub fn compress(bytes: [u8], start: Size, likely_distance: Size, is_last: Bool) 
 }
 
 data Match { length: Size = 0, distance: Size = 0 }
+  where length <= max_length, distance <= window_size, length > 0 or distance == 0
 
 // Chains the places whose first bytes have the same hash, latest first. A link is one more than a
 // place, or 0 at the end of a chain.
 type Finder {
   added: Size,
   likely_distance: Size,
-  latest: List<u32> = List.filled(1 << hash_bits, u32(0)),
-  earlier: List<u32> = List.filled(window_size, u32(0)),
-}
+  latest: List<Size> = List.filled(1 << hash_bits, Size(0)),
+  earlier: List<Size> = List.filled(window_size, Size(0)),
+} where latest.size == 1 << hash_bits, earlier.size == window_size
 
 fn Finder.longest(edit self, bytes: [u8], at: Size) -> Match {
+  proved require at <= bytes.size
+  claim never panics
+  claim at + result.length <= bytes.size
+
   wanted = bytes[at..].first_items(max_length)
   var best = Match {}
   if wanted.size < min_length { return best }
@@ -74,8 +87,8 @@ fn Finder.longest(edit self, bytes: [u8], at: Size) -> Match {
 
   var link = @latest[hash(bytes, at)]
   for _ in 0..max_tries {
-    place = Int(link) - 1
-    if place < max(at - window_size, 0) { break }
+    place = link - 1
+    if not (max(at - window_size, 0) <= place < at) { break }
     best.improve(bytes, place, at, wanted)
     if best.length == wanted.size { break }
     link = @earlier[place % window_size]
@@ -88,7 +101,7 @@ inline fn Finder.add_places(edit self, bytes: [u8], end: Size) {
   for place in @added..end {
     edit latest = @latest[hash(bytes, place)]
     @earlier[place % window_size] = latest
-    latest = u32(place + 1)
+    latest = place + 1
   }
 
   @added = end

@@ -37,8 +37,11 @@ table fixed_length(symbol: Int) -> Length {
   else      => 8
 }
 
-// A block's own codes are described by a third code, whose lengths come in this order.
-pub const description_order: [u8; 19] = [
+// A block's own codes are described by a third code.
+pub type DescriptionSymbol = u8 where it <= 18
+
+// The order of that code's lengths.
+pub const description_order: [DescriptionSymbol; 19] = [
   16, 17, 18, 0, 8, 7, 9, 6, 10, 5, 11, 4, 12, 3, 13, 2, 14, 1, 15,
 ]
 
