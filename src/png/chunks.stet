@@ -9,7 +9,7 @@ pub const signature: [u8; 8] = [0x89, 'P', 'N', 'G', '\r', '\n', 0x1a, '\n']
 
 pub const head_size = 8
 pub const checksum_size = 4
-const max_size = (1 << 31) - 1
+pub const max_size = (1 << 31) - 1
 
 pub fn put(name: Str, data: [u8], edit file: List<u8>) {
   require data.size <= max_size

@@ -97,6 +97,10 @@ fn Scanner.read_span(edit self) -> Bool fails Problem {
 }
 
 fn scatter(pixels: [u8], size: ColorSize, pattern: Pattern, edit span: [u8]) {
+  proved require pixels.size / size
+    <= (span.size / size - pattern.left + pattern.across - 1) / pattern.across
+  claim never panics
+
   for i in 0..pixels.size / size {
     span.chunk(pattern.left + i * pattern.across, size).copy_from(pixels.chunk(i, size))
   }

@@ -3,6 +3,7 @@
 // Pictures with few colors often compress best with no filter, and smooth or very wide ones with
 // filters. So each band is compressed in several ways at once, and the shortest is kept.
 import parallel
+import /src/picture { ColorSize }
 import /src/zlib/deflater
 import /src/zlib/format { adler32, window_size }
 import ./chunks
@@ -13,20 +14,27 @@ import ./samples
 // Enough bytes that a band's own codes and chunk cost little, even in a blank picture.
 const band_size = 1 << 20
 
-// The filters that each trial may choose among, row by row.
-const trials: List<List<Filter>> = [[:plain], [:up], Filter.all.list()]
+type Strategy = always(Filter) | best_for_each_row
+
+const strategies: [Strategy; 3] = [:always(:plain), :always(:up), :best_for_each_row]
 
 pub type Writer {
   header: Header,
   bytes_in_band: Size,
-  rows_added: Size = 0,
+  rows_left: Size,
   lines: List<u8>,         // The row above the band, and then the band's. Each has a margin.
   history: List<u8> = [],  // The last of the bytes that have been compressed.
   checksum: u32 = 1,
 }
+  claim @lines.size >= line_size(@header)
 
 pub fn Writer.new(header: Header, bytes_in_band: Size = band_size) -> Writer {
-  Writer { header, bytes_in_band, lines: List.filled(line_size(header), u8(0)) }
+  Writer {
+    header,
+    bytes_in_band,
+    rows_left: header.height,
+    lines: List.filled(line_size(header), u8(0)),
+  }
 }
 
 fn line_size(header: Header) -> Size { header.shape().color_size() + header.size_of(header.width) }
@@ -49,15 +57,18 @@ pub fn end() -> List<u8> {
 pub fn Writer.add_row<E>(edit self, row: [u8], add: fn([u8]) fails E) fails E {
   @lines.grow_by(@header.shape().color_size(), 0)
   samples.squeeze(row, @header.depth, edit @lines)
-  @rows_added += 1
 
-  is_last = @rows_added == @header.height
+  is_last = @rows_left <= 1
+  if not is_last { @rows_left -= 1 }
   if is_last or @lines.size - line_size(@header) >= @bytes_in_band { add(@end_band(is_last)) }
 }
 
 fn Writer.end_band(edit self, is_last: Bool) -> List<u8> {
-  results = parallel.map(trials, choices => @trial(choices, is_last))
-  best = results.min_by(result => result.compressed.size) else panic("there are trials")
+  claim never panics
+  claim terminates
+
+  results = parallel.map(strategies, strategy => @trial(strategy, is_last))
+  best = results.min_by(result => result.compressed.size) else panic("there are strategies")
 
   var data = if @history.is_empty() { deflater.header.list() } else { [] }
   data.extend(best.compressed)
@@ -66,39 +77,45 @@ fn Writer.end_band(edit self, is_last: Bool) -> List<u8> {
   @history = best.filtered.last_items(window_size).list()
   @lines.remove_range(0, @lines.size - line_size(@header))
 
-  var chunk = List<u8>()
-  chunks.put("IDAT", data, edit chunk)
-  chunk
+  var file = List<u8>()
+  for part in data.chunks(chunks.max_size) { chunks.put("IDAT", part, edit file) }
+  file
 }
 
 // The filtered bytes begin with the history.
 data Trial { filtered: List<u8>, compressed: List<u8> }
 
-fn Writer.trial(self, choices: [Filter], is_last: Bool) -> Trial {
+fn Writer.trial(self, strategy: Strategy, is_last: Bool) -> Trial {
+  claim never panics
+  claim result.filtered.size >= @history.size
+
   (margin, size) = (@header.shape().color_size(), @header.size_of(@header.width))
   var filtered = copy @history
   for y in 1..@lines.size / (margin + size) {
     (above, line) = (@lines.chunk(y - 1, margin + size), @lines.chunk(y, margin + size))
     filtered.grow_by(1 + size, 0)
     edit out = filtered.last_items(1 + size)
-    out[0] = u8(Int(apply_best(choices, line, above, margin, edit out[1..])))
+    filter = match strategy {
+      :always(chosen) => chosen
+      :best_for_each_row => best_filter(line, above, margin, edit out[1..])
+    }
+
+    out[0] = u8(Int(filter))
+    filters.apply(filter, line, above, margin, edit out[1..])
   }
 
   Trial { compressed: deflater.compress(filtered, @history.size, 1 + size, is_last), filtered }
 }
 
 // As PNG's standard suggests, the best filter is taken to be the one that leaves the least.
-fn apply_best(choices: [Filter], line: [u8], above: [u8], margin: Size, edit out: [u8]) -> Filter {
-  var best = choices[0], least = Int.max_value()
-  if choices.size > 1 {
-    for filter in choices {
-      filters.apply(filter, line, above, margin, edit out)
-      left = total_size(out)
-      if left < least { (best, least) = (filter, left) }
-    }
+fn best_filter(line: [u8], above: [u8], margin: ColorSize, edit scratch: [u8]) -> Filter {
+  var best = Filter.plain, least = Int.max_value()
+  for filter in Filter.all {
+    filters.apply(filter, line, above, margin, edit scratch)
+    left = total_size(scratch)
+    if left < least { (best, least) = (filter, left) }
   }
 
-  filters.apply(best, line, above, margin, edit out)
   best
 }
 

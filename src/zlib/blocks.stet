@@ -96,12 +96,13 @@ fn Code.best_for(counts: [Count], limit: Length) -> Code? {
     if weights.count(weight => weight > 0) < 2 { weights[symbol] = max(weights[symbol], 1) }
   }
 
-  loop {
+  // More even weights make a flatter tree, and by the last round they're all the same.
+  for _ in 0..max_tokens.bit_width() {
     if depths_in_tree(weights, limit) is some(depths) { return Code.of(depths) }
-
-    // More even weights make a flatter tree.
     for edit weight in weights { weight = weight.ceil_div(2) }
   }
+
+  none
 }
 
 // Joins the two lightest trees until there's just one. It's none if that's deeper than the limit.
