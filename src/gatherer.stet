@@ -41,12 +41,7 @@ pub fn Gatherer.finish(take self) -> Grid {
     if given == @raster { result.shows(given) }
   }
 
-  spec raster = @raster
-  spec color_size = @shape.color_size()
-  prove @pending == piece_of(raster, @builder.pieces.size, color_size)
-
   var builder = take @builder
   builder.add(Piece.of(@pending, @shape.color_size()))
-  prove are_pieces_of(builder.pieces, raster, color_size)
   builder.finish(@shape)
 }

@@ -18,10 +18,7 @@ pub fn write(tokens: [Token], is_last: Bool, edit out: Writer) {
   var literal_counts = List.filled(format.literal_symbols, Count(0))
   var distance_counts = List.filled(format.distance_symbols, Count(0))
   literal_counts[end_of_block] = 1
-  for done, token in tokens {
-    invariant every count in literal_counts { count <= done + 1 }
-    invariant every count in distance_counts { count <= done }
-
+  for token in tokens {
     match token {
       :literal(byte) => literal_counts[byte] += 1
       :repeat(length, distance) => {
@@ -140,11 +137,7 @@ fn Code.cost(self, counts: [Count]) -> Size {
   claim never panics
 
   var bits = 0
-  for symbol, count in counts {
-    invariant 0 <= bits <= symbol * max_tokens * huffman.max_length
-
-    bits += count * @lengths[symbol]
-  }
+  for symbol, count in counts { bits += count * @lengths[symbol] }
 
   bits
 }

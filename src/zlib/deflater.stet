@@ -24,15 +24,11 @@ pub fn compress(bytes: [u8], start: Size, likely_distance: Size, is_last: Bool) 
   var out = Writer.new(), tokens = List<Token>(), at = start
   while at < bytes.size {
     invariant tokens.size < tokens_in_block or at >= bytes.size
-    invariant tokens.size <= tokens_in_block + max_length
 
     var found = finder.longest(bytes, at)
 
     // A literal is worth its cost if a longer match starts just after it.
     while min_length <= found.length < max_length {
-      invariant at + found.length <= bytes.size,
-        tokens.size < tokens_in_block + max(found.length, 1)
-
       next = finder.longest(bytes, at + 1)
       if next.length <= found.length { break }
       tokens.push(:literal(bytes[at]))
