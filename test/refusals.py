@@ -32,6 +32,11 @@ for header in [b"P5 #note\n2 1 255 ", b"P7\n#\nWIDTH 2\nHEIGHT 1\nDEPTH 1\nMAXVA
         for filler in [b"\0", b" ", b"#", b"7"]:
             check("pack", header[:size], filler)
 
+# A PNG's signature with no header, and a sound header with no chunk after it.
+signature = b"\x89PNG\r\n\x1a\n"
+for start in [signature, signature + bytes.fromhex("0000000d49484452000000010000000108000000003a7e9b55")]:
+    check("pack", start, b"\0")
+
 # A picture that's given to the wrong command, and a packed file of another version.
 for start in [b"", b"P5 32768 32768 255 ", b"FC", b"FCP\3"]:
     check("unpack", start, b"\0")
