@@ -102,6 +102,7 @@ test "whatever is wrong with a path, the exit code says which of the two it was"
 }
 
 test "whatever fails, the output is the old one or the new one" with scenarios {
+  set_time_limit(120s)
   with_tool(() => {
     write_file("packed", packed_picture())
     check_all_or_nothing(
