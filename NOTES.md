@@ -1,14 +1,10 @@
 # Notes
 
 ## Open questions about the spec
-- **Which tRNS chunks don't "fit the picture"?** Taken as one of the wrong size, one in a picture
-  with an alpha channel, a second one, and one that comes after the pixels or before an indexed
-  picture's palette. So is a color above the bit depth's largest value, although PNG's standard has
-  readers drop its high bits. Readers differ on all of these, so no conversion would be sure.
-- **May a palette have more entries than its bit depth can reach?** Taken as yes, up to 256. PNG's
-  standard forbids it, but the ticket doesn't refuse it, and the unused entries come back.
-- **Are the other kept chunks checked?** Only their checksums are. A gAMA that's malformed, repeated
-  or out of place comes back as it was.
+- **Should `--strip` leave out a tRNS chunk that makes pixels transparent?** Its ticket leaves out every
+  chunk whose name begins with a small letter, and tRNS is one. But those pixels would come back
+  opaque, against rule 1, which the ticket doesn't lift. So taken as no: tRNS stays if some pixel is
+  less than opaque by it, and is left out otherwise.
 
 ## Rules that must always hold
 1. Every pixel comes back exactly, including the color hidden under full transparency.
@@ -22,6 +18,9 @@
 7. A picture is written in the other format exactly, or not at all. No sample is scaled or cut.
 8. No PNG, however damaged or forged, crashes or hangs the command.
 9. Files that are already packed always unpack, and a Netpbm picture packs to the same bytes as ever.
+   So does a PNG, without `--strip`.
+10. Nothing of a chunk that `--strip` leaves out is in the packed file.
+11. `--strip` never changes whether a picture is refused.
 
 ## Other rules that a user would notice
 ### PNG
@@ -33,6 +32,9 @@
 - Other chunks come back byte for byte, in order, on the same side of the pixel data. Of those marked
   unsafe to copy, only PLTE, tRNS, gAMA, cHRM, sRGB, iCCP, cICP, mDCV, cLLI, sBIT, bKGD, hIST, sPLT
   and tIME are kept.
+- Apart from PLTE and tRNS, only a kept chunk's checksum is checked. A gAMA that's malformed, repeated
+  or out of place comes back as it was.
+- A palette may have more entries than its bit depth can reach, up to 256.
 - The compressed bytes may differ, as may the spare bits at the end of a row. A chart or a sprite
   sheet is at most about a third larger than usual PNG writers make it.
 - `pack` exits with 1 and writes nothing if a PNG has:
@@ -41,7 +43,19 @@
   - a critical chunk that's unknown, missing or out of place, or a chunk whose name isn't 4 letters;
   - a palette that isn't 1 to 256 whole colors, an index outside it, or a tRNS that doesn't fit;
   - animation, which is any acTL, fcTL or fdAT chunk.
+- A tRNS doesn't fit if it has the wrong size or a color above the bit depth's largest value, is in a
+  picture with an alpha channel, is a second one, or comes after the pixels or before an indexed
+  picture's palette.
 - A packed PNG is in version 2 of the format, which older builds refuse as a version they don't know.
+
+### Leaving out a PNG's extras
+- `pack --strip` leaves out the ancillary chunks, whose names begin with a small letter, on both sides
+  of the pixel data. A palette stays whole, even one that an RGB picture only suggests.
+- The one exception is a tRNS that makes some pixel less than opaque, which stays whole and in its
+  place. Any other tRNS is left out, so that picture converts to Netpbm with no alpha channel.
+- The packed file is just what `pack` makes from the same PNG without those chunks.
+- The whole PNG is still checked, and is refused with the same message and exit code.
+- With a Netpbm picture the option changes nothing. `unpack --strip` exits with 2.
 
 ### Choosing a format
 - `unpack` writes the format that was packed, unless it's given `--format png` or `--format netpbm`.
