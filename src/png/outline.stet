@@ -19,6 +19,7 @@ pub data Outline {
   after: [u8] = [],
   palette: [u8] = [],
   transparency: Transparency? = none,
+  color_chunks: List<[u8]> = [],  // PLTE and tRNS, whole and in their order.
 }
 
 // Whether its parts suit its color type.
@@ -59,6 +60,7 @@ pub fn read(bytes: [u8], shape: Shape) -> Outline fails Problem {
       else => if chunks.role_of(name) is not :kept { fail :misplaced_chunk }
     }
 
+    if name is "PLTE" | "tRNS" { outline.color_chunks.push(rest[..rest.size - next.size]) }
     rest = next
   }
 
@@ -71,6 +73,28 @@ pub fn read(bytes: [u8], shape: Shape) -> Outline fails Problem {
 pub fn Outline.allows(self, colors: [Color]) -> Bool {
   @header.can_hold(colors)
     and (@header.color_type is not :indexed or colors.all(index => index < @palette.size / 3))
+}
+
+// Whether tRNS makes a pixel of this color less than opaque.
+pub fn Outline.makes_transparent(self, color: Color) -> Bool {
+  match @transparency {
+    none => false
+    some(:key(key)) => color == key
+    some(:alphas(alphas)) => color < alphas.size and alphas[color] < 255
+  }
+}
+
+// The outline's bytes without its ancillary chunks, given all the colors that the picture has. A
+// tRNS is ancillary too, but it stays if the pixels would change without it.
+pub fn Outline.stripped(self, colors: [Color]) -> List<u8> {
+  needs_transparency = colors.any(color => @makes_transparent(color))
+  var bytes = start(@header)
+  for chunk in @color_chunks {
+    if needs_transparency or chunk.slice(4, chunks.head_size) == "PLTE" { bytes.extend(chunk) }
+  }
+
+  mark_pixels(edit bytes)
+  bytes
 }
 
 fn Outline.checked_palette(self, data: [u8]) -> [u8] fails Problem {

@@ -24,6 +24,7 @@ test "the chunks are found on each side of the pixel data" {
     after: bytes_of(after),
     palette: colors(2).data,
     transparency: :alphas([9]),
+    color_chunks: [bytes_of([colors(2)]), bytes_of([clear([9])])],
   }
 }
 
@@ -69,5 +70,46 @@ test "a tRNS chunk has to fit the picture" {
 
   for (color_type, depth, kept) in misfits {
     expect check(color_type, depth, kept) fails :bad_transparency
+  }
+}
+
+// The chunks that are left of these, in a picture with these colors.
+fn stripped(color_type: ColorType, depth: Depth, kept: [Chunk], used: [Color]) -> List<Chunk> {
+  header = Header { width: 2, height: 1, color_type, depth }
+  bytes = read(start(header) + bytes_of(kept), header.shape()).stripped(used)
+  expect read(bytes, header.shape()).header == header
+  plain.chunks_of(concat([chunks.signature, bytes[1..]]))
+}
+
+test "stripping leaves the palette, and no extras on either side of the pixel data" {
+  extra = Chunk { name: each("gAMA", "tEXt", "tIME", "hIST", "prVt", "plte", "trns"), data: "PLTE" }
+  expect stripped(:gray, :bits8, [extra, pixels, extra], [0]) == [pixels]
+  expect stripped(each(:indexed, :rgb), :bits8, [extra, colors(5), extra, pixels, extra], [0])
+    == [colors(5), pixels]
+}
+
+test "stripping keeps a tRNS that makes a pixel transparent, whole and in its place" {
+  cases: List<(ColorType, Depth, List<Chunk>, Color)> = [
+    (:gray, :bits2, [clear([0, 3]), pixels], 3),
+    (:gray, :bits16, [clear([1, 2]), pixels], 0x0201),
+    (:rgb, :bits8, [colors(1), clear([0, 1, 0, 2, 0, 3]), pixels], 0x030201),
+    (:rgb, :bits8, [clear([0, 1, 0, 2, 0, 3]), colors(1), pixels], 0x030201),
+    (:indexed, :bits8, [colors(4), clear([255, 0, 9, 255]), pixels], 1),
+    (:indexed, :bits8, [colors(4), clear([255, 254]), pixels], 1),
+  ]
+
+  note = Chunk { name: "tEXt", data: "a note" }
+  for (color_type, depth, kept, color) in cases {
+    expect stripped(color_type, depth, [note] + kept + [note], [0, color]) == kept
+  }
+}
+
+test "stripping leaves out a tRNS that every pixel is opaque by" {
+  expect stripped(:gray, :bits2, [clear([0, 3]), pixels], [0, 2]) == [pixels]
+  expect stripped(:gray, :bits16, [clear([1, 2]), pixels], [0x0102]) == [pixels]
+  harmless: List<List<u8>> = [[], [255, 255, 255], [255, 0]]
+  for alphas in harmless {
+    expect stripped(:indexed, :bits8, [colors(3), clear(alphas), pixels], [2, 0])
+      == [colors(3), pixels]
   }
 }
