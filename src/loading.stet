@@ -26,8 +26,8 @@ pub spec fn ends_with_pixels(file: [u8], grid: Grid) -> Bool {
 // Only a PNG has an outline.
 pub data Picture { grid: Grid, outline: List<u8> = [] }
 
-// Reads standard input if there's no path.
-pub fn load(path: Path?, large_size: Size = large_file_size) -> Picture {
+// Reads standard input if there's no path. With `strip`, a PNG's outline leaves out its extras.
+pub fn load(path: Path?, large_size: Size = large_file_size, strip: Bool = false) -> Picture {
   // Unless it's a PNG, each pixel's palette number stands for exactly its color in the input, if
   // that isn't changed while it's being read.
   claim never uses files except [files.read]
@@ -41,7 +41,7 @@ pub fn load(path: Path?, large_size: Size = large_file_size) -> Picture {
 
   var reader = io.reader_or_stdin(path)
   _ = reader.fill(signature.size)
-  if reader.buffered().starts_with(signature) { return load_png(edit reader) }
+  if reader.buffered().starts_with(signature) { return load_png(edit reader, strip) }
 
   // A pipe has no size, and a name such as /dev/fd/3 may only be readable in order.
   if path is some(name) and reader.size() is some(size) and size >= large_size {
@@ -54,7 +54,7 @@ pub fn load(path: Path?, large_size: Size = large_file_size) -> Picture {
   Picture { grid: load_in_order(edit reader) }
 }
 
-fn load_png(edit reader: io.Reader) -> Picture {
+fn load_png(edit reader: io.Reader, strip: Bool) -> Picture {
   _ = reader.fill(png.start_size)
   var decoder = png.Reader.new(reader.buffered())
   var gatherer = Gatherer.new(decoder.shape())
@@ -73,7 +73,7 @@ fn load_png(edit reader: io.Reader) -> Picture {
 
   if reader.fill(1) > 0 { fail png_problem.Problem.trailing_bytes }
   grid = gatherer.finish()
-  Picture { outline: decoder.finish(grid.colors), grid }
+  Picture { outline: decoder.finish(grid.colors, strip), grid }
 }
 
 // Whether the gatherer lacks just the pixels that the decoder has yet to give.

@@ -34,20 +34,26 @@ spec fn is_not_the_input(path: Path?) -> Bool {
 data Options { command: Command }
 
 type Command =
-  | pack(picture: cli.FileOrDash, packed: cli.FileOrDash)  // pack a PNG, PGM, PPM or PAM picture
+  // pack a PNG, PGM, PPM or PAM picture
+  | pack(picture: cli.FileOrDash, packed: cli.FileOrDash, Pack)
   | unpack(packed: cli.FileOrDash, picture: cli.FileOrDash, Unpack)  // restore the picture
+
+data Pack {
+  strip: Bool,  // leave out a PNG's ancillary chunks, except transparency that its pixels use
+}
 
 data Unpack {
   format: Format?,  // write PNG or Netpbm, whichever was packed
 }
 
 Options is cli.Cli { command as "COMMAND" }
+Pack is cli.Cli { strip as "--strip" }
 Unpack is cli.Cli { format as "--format" }
 
 // Each case holds the message for the user.
 type Failure = bad_input(Text) | cannot_start(Text) | write_failed(Text)
 
-fn pack(input: cli.FileOrDash, output: cli.FileOrDash) {
+fn pack(input: cli.FileOrDash, output: cli.FileOrDash, strip: Bool) {
   claim before packer.pack(grid, outline) {
     any loading.load(_) returned loaded { loaded.grid == grid and loaded.outline == outline }
   }
@@ -56,7 +62,7 @@ fn pack(input: cli.FileOrDash, output: cli.FileOrDash) {
   claim file_changes.save_by_writer never called
 
   check_distinct(input, output)
-  picture = loading.load(input.path()) catch e {
+  picture = loading.load(input.path(), strip: strip) catch e {
     fail match e {
       netpbm.Problem(problem) => bad_input(input, problem.message)
       png.Problem(problem) => bad_input(input, problem.message)
@@ -163,7 +169,7 @@ fn bad_input(input: cli.FileOrDash, message: Str) -> Failure {
 
 fn run(command: Command) {
   match command {
-    :pack(picture, packed) => pack(picture, packed)
+    :pack(picture, packed, options) => pack(picture, packed, options.strip)
     :unpack(packed, picture, options) => unpack(packed, picture, options.format)
   }
 }

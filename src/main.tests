@@ -201,3 +201,88 @@ test "a bad PNG exits with 1, says what's wrong, and leaves the output alone" wi
     expect read_file("old") == "old"
   })
 }
+
+// What `pack` makes of a picture, with these options.
+fn packed_with(options: Str, file: [u8]) -> List<u8> {
+  expect run_command("pack {options} - made", input: file) == CommandResult {}
+  read_file_bytes("made") else panic("it was written")
+}
+
+test "--strip changes nothing for a picture that has no extras" with scenarios {
+  with_tool(() => {
+    drawn = "P6\n# drawn by hand\n3 2\n255\nABCabcABCabcABCxyz"
+    dots = CommandResult { stdout: "P6\n3 2\n255\nABCabcABCabcABCxyz" }
+    write_file("dots.ppm", drawn)
+    expect run_command("pack --strip dots.ppm dots.fcp") == CommandResult {}
+    expect read_file_bytes("dots.fcp") == packed_with("", drawn)
+    expect run_command("unpack dots.fcp -") == dots
+
+    expect run_command("unpack --format png dots.fcp dots.png") == CommandResult {}
+    expect run_command("pack --strip dots.png bare.fcp") == CommandResult {}
+    expect read_file_bytes("bare.fcp") == packed_with("", read_file_bytes("dots.png") else [])
+    expect run_command("unpack --format netpbm bare.fcp -") == dots
+  })
+}
+
+test "only pack has --strip" with scenarios {
+  with_tool(() => {
+    expect run_command("pack --help").stdout.contains("--strip")
+    write_file("packed", packed_picture())
+    refused = run_command("unpack --strip packed -")
+    expect refused.exit_code == 2 and refused.stdout == ""
+  })
+}
+
+test "--strip packs a PNG as if it had no extras" with scenarios {
+  with_tool(() => {
+    header = Header { width: 2, height: 1, color_type: :rgb, depth: :bits8 }
+    bare = plain.chunks_for(header, "redsky")
+    [first, pixels, last] = bare else panic("there are three")
+    extras = "gAMA pHYs tEXt tIME".words().map(name => Chunk { name, data: "private" })
+    file = plain.file_of([first, extras[0], extras[1], extras[2], pixels, extras[3], last])
+    write_file("in.png", file)
+    expect run_command("pack --strip {each("in.png", "-")} packed", input: file) == CommandResult {}
+    expect read_file_bytes("packed") == packed_with("", plain.file_of(bare))
+
+    expect run_command("unpack packed out.png") == CommandResult {}
+    found = plain.chunks_of(read_file_bytes("out.png") else [])
+    expect found.map(chunk => chunk.name) == ["IHDR", "IDAT", "IEND"]
+  })
+}
+
+test "with --strip, a sprite keeps its palette and its transparent pixels" with scenarios {
+  with_tool(() => {
+    given = sprite_chunks()
+    needed = given.filter(chunk => chunk.name is not "gAMA" | "prVT" | "tEXt")
+    packed = packed_with("--strip", plain.file_of(given))
+    expect packed == packed_with("", plain.file_of(needed))
+
+    expect run_command("unpack --format netpbm - out.pam", input: packed) == CommandResult {}
+    (sky, red, clear) = (concat(["sky", [255]]), concat(["red", [255]]), concat(["red", [0]]))
+    raster = concat([sky, clear, clear, sky, red, clear])
+    expect (read_file_bytes("out.pam") else []).ends_with(raster)
+  })
+}
+
+test "--strip refuses the same pictures, even for a chunk that it leaves out" with scenarios {
+  with_tool(() => {
+    [first, _, colors, _, clear, pixels, note, last] = sprite_chunks() else panic("there are eight")
+    var flipped = plain.file_of([first, colors, pixels, note, last])
+    flipped[flipped.size - 13] ^= 1  // This is in the note's checksum.
+    bad: List<List<u8>> = [
+      flipped,
+      plain.file_of([first, Chunk { name: "acTL" }, colors, pixels, last]),
+      plain.file_of([first, colors, pixels, note, Chunk { name: "IDAT" }, last]),
+      plain.file_of([first, colors, pixels, clear, last]),
+      plain.file_of([first, colors, Chunk { name: "tRNS", data: [255; 5] }, pixels, last]),
+      plain.file_of([first, Chunk { name: "PLTE", data: "red" }, pixels, last]),
+      copy "P5\n2 2\n255\nabc".bytes,
+    ]
+
+    for file in bad {
+      refused = run_command("pack --strip - -", input: file)
+      expect refused.exit_code == 1 and refused.stdout == ""
+      expect refused == run_command("pack - -", input: file)
+    }
+  })
+}

@@ -141,6 +141,13 @@ def check_round_trip(header, interlaced, has_trns):
     assert rows_in(header, lines) == [row_of(row, header.depth) for row in pixels], header
     assert output(packed, "unpack", "--format", "netpbm") == as_netpbm(header, pixels, palette, clear)
 
+    # Of the ancillary chunks, --strip only keeps a tRNS that some pixel needs.
+    is_transparent = lambda pixel: (clear + (255,) * 256)[pixel[0]] < 255 if palette else pixel == clear
+    needs_trns = clear is not None and any(is_transparent(pixel) for row in pixels for pixel in row)
+    needed = [(name, data) for name, data in before if name[:1].isupper() or name == b"tRNS" and needs_trns]
+    bare = png(header, stream, needed, interlaced=interlaced)
+    assert output(given, "pack", "--strip") == output(bare, "pack"), header
+
 
 def check_forged_stream(header, stream):
     """With right CRCs, damaged data is taken just if zlib takes it."""

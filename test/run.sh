@@ -12,6 +12,12 @@ cmp in.pam out.pam
 
 cat in.pam | "$PROGRAM" pack - - | "$PROGRAM" unpack - - | cmp in.pam -
 
+# The option may come anywhere, and the limits still know which file is which.
+"$PROGRAM" pack --strip in.pam first.fcp
+"$PROGRAM" pack in.pam --strip second.fcp
+cmp packed.fcp first.fcp
+cmp packed.fcp second.fcp
+
 # A link does not hide that the output is the input.
 ln -s in.pam link.pam
 code=0

@@ -116,11 +116,14 @@ pub fn Reader.advance(edit self) -> Bool fails Problem { @scanner.advance() }
 
 pub fn Reader.span(self) -> [u8] { @scanner.span }
 
-// Returns the outline, given all the colors that the raster had.
-pub fn Reader.finish(take self, colors: [Color]) -> List<u8> fails Problem {
+// Returns the outline, given all the colors that the raster had. It's only stripped here, once
+// every chunk has been checked.
+pub fn Reader.finish(take self, colors: [Color], strip: Bool = false) -> List<u8> fails Problem {
   claim never panics
   claim terminates
 
-  if not outline.read(@outline, @shape()).allows(colors) { fail :bad_index }
+  png = outline.read(@outline, @shape())
+  if not png.allows(colors) { fail :bad_index }
+  if strip { return png.stripped(colors) }
   take @outline
 }
