@@ -149,3 +149,14 @@ fn netpbm_color(color: Color, png: Outline) -> Color {
 
   opaque | Color(alpha) << (8 * size)
 }
+
+// `pack --strip` leaves out a tRNS that makes none of the picture's colors transparent. Those are
+// just the colors that are fully opaque with it, so no pixel loses its transparency.
+pub proof fn only_opaque_colors_can_do_without_trns(color: Color, png: Outline) {
+  require png.is_sound(), png.transparency is not none, is_pixel(color, png.header.shape())
+  require png.header.color_type is not :indexed or color < png.palette.size / 3
+
+  spec to = netpbm_shape(png)
+  claim png.makes_transparent(color)
+    == (sample(netpbm_color(color, png), to, to.form.channels - 1) != to.max_sample)
+}

@@ -122,6 +122,10 @@ pub fn Reader.finish(take self, colors: [Color], strip: Bool = false) -> List<u8
   claim never panics
   claim terminates
 
+  // Stripping has no say in what's refused, and without it the outline is whole.
+  claim succeeds == (outline.read(@outline, @shape()) returns png and png.allows(colors))
+  claim if succeeds and not strip { result == @outline }
+
   png = outline.read(@outline, @shape())
   if not png.allows(colors) { fail :bad_index }
   if strip { return png.stripped(colors) }
