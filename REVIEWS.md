@@ -51,3 +51,48 @@ NOTES.md has the rule behind each of these, so none counts as a bug. Each was se
   of 2a50684, 9902af5 and 0de7f61. As PNGs, they pack as they did before `--strip`.
 - Links, named pipes, a full device, closed streams, odd names, a private output, an interrupted run,
   two runs with one output, and an input that's cut short or renamed over while it's read.
+
+## 2027-01-07, at 5c58b67
+A second look at the same code, where the first didn't go. No new bug. The slow PNG writing and the
+questions above are still open.
+
+### For the owner to decide
+- **Is "at most about a third larger" a promise about libpng's defaults?** NOTES.md says that of a
+  sprite sheet's PNG, against "usual PNG writers". A narrow strip of repeating frames can be half as
+  large again. Of 6,652 generated sheets, 16 were over a third larger, and the worst by 51%.
+
+      import math, random
+      rng, colors = random.Random(1), [b"\x30\x62\x30", b"\x8b\xac\x0f"]
+      dot = lambda x, y: rng.choice(colors) if math.dist((x, y), (12, 12)) < 8 else bytes(3)
+      frames = b"".join(b"".join(dot(x, y) * 2 for x in range(24)) * 2 for _ in range(2) for y in range(24))
+      open("strip.ppm", "wb").write(b"P6\n48 12288\n255\n" + frames * 128)
+
+  libpng writes this in 10,839 bytes. Packed and unpacked, that PNG has 15,516, which is 43% more. It
+  isn't counted as a bug, since zlib's level 9, which test/pngs.py compares with, takes 15,957.
+- **Should the README warn that a regular pattern can pack larger than its PNG?** It only names photos
+  and small, smooth icons. These are 2048x2048 in two colors, and `pack` exits with 0 and says nothing.
+  Plain checkerboards and thin hatching packed to under a tenth of their RGB PNGs.
+
+  | A pixel is set if | 1-bit PNG | RGB PNG | Packed |
+  |-|-:|-:|-:|
+  | `x % 8 == 0 and y % 8 == 0` (a dot grid) | 1,936 | 21,879 | 45,914 |
+  | `(x // 2 + y // 2) % 8 < 4` (diagonal stripes) | 4,670 | 36,969 | 143,327 |
+
+- **Should a vertical tab count as a blank in a PGM or PPM header?** `P5\v1\v1\v255\n` is refused as
+  malformed, which NOTES.md doesn't mention. Nothing is lost.
+
+### Tried, with no fault
+- 5,056 real files named .png: icons, screenshots and PngSuite. Seven were refused, of which five are
+  broken on purpose and two aren't PNGs. By libpng's reading, the rest came back exactly, both as PNG
+  and as Netpbm. Together they packed to 54% of their size, though 803 grew.
+- 3,000 generated charts and tile sheets. None came back more than 4% larger than libpng's PNG.
+- 1,500 mixes of dither, tiles and noise, drawn from 1 to 200,000 colors at widths up to 65,541. Each
+  came back exactly from PNG and from PAM, and a pipe on one core packed as a file did on four.
+- PNGs with a 200 MB chunk, two million chunks, one-byte IDATs, a flush after each of 200,000 rows, or
+  268 MB of stored blocks, and the widest and tallest at 16-bit RGBA. None took over 13 s. The widest
+  took 843 MB to write as a PNG.
+- Netpbm headers with CRLF, odd comments, huge numbers, or each field across the 256th or 512th byte.
+- Non-blocking pipes and sockets that start a byte at a time, and a standard input that's partly read.
+- Low limits on file size, open files and the stack. A run that failed left the old output as it was.
+- Names of 255 bytes, that aren't UTF-8, or that look like options. Paths to the input through `..`, a
+  trailing slash or a dangling link, none of which overwrote it.
