@@ -1,0 +1,73 @@
+#!/usr/bin/env python3
+"""Checks that $PROGRAM writes a PNG in at most twice the time of the two usual steps: unpacking to
+Netpbm, and compressing the rows with zlib's defaults on one core.
+
+Other scripts share the cores with this one, so it measures processor time. A PNG's three trials run
+side by side, which allows three times as much of that.
+"""
+import math
+import os
+import random
+import resource
+import subprocess
+import time
+import zlib
+
+PROGRAM = os.environ["PROGRAM"]
+SIDE, LIMIT = 1024, 2 * 3
+GREENS = [b"\x0f\x38\x0f\xff", b"\x30\x62\x30\xff", b"\x8b\xac\x0f\xff", b"\x9b\xbc\x0f\xff"]
+rng = random.Random(1)
+
+
+def clock():
+    return time.process_time() + sum(resource.getrusage(resource.RUSAGE_CHILDREN)[:2])
+
+
+def timed(work):
+    start = clock()
+    work()
+    return clock() - start
+
+
+def unpack(format):
+    subprocess.run([PROGRAM, "unpack", "--format", format, "packed", "out"], check=True)
+
+
+def check(name, rows, color_size):
+    depth, top = (color_size, 255) if color_size <= 4 else (color_size // 2, 65535)
+    header = b"P7\nWIDTH %d\nHEIGHT %d\nDEPTH %d\nMAXVAL %d\nENDHDR\n"
+    picture = header % (len(rows[0]) // color_size, len(rows), depth, top) + b"".join(rows)
+    subprocess.run([PROGRAM, "pack", "-", "packed"], input=picture, check=True)
+
+    # A usual writer filters away a row that repeats the one above.
+    lines = b"".join(b"\2" + bytes(len(row)) if row == above else b"\0" + row
+                     for above, row in zip([b""] + rows, rows))
+
+    # A busy machine can slow any one run.
+    for _ in range(3):
+        usual = timed(lambda: unpack("netpbm")) + timed(lambda: zlib.compress(lines))
+        taken = timed(lambda: unpack("png"))
+        print(f"{name}: {taken:.2f} s, against {usual:.2f} s")
+        if taken <= LIMIT * usual:
+            return
+    raise AssertionError(f"{name} took {taken / usual:.1f} times as long as the usual steps")
+
+
+def dither(side):
+    """Rolling shades, in Floyd and Steinberg's black and white."""
+    rows, errors = [], [0] * (side + 2)
+    for y in range(side):
+        row, below = [], [0] * (side + 2)
+        for x in range(side):
+            shade = 0.5 + 0.3 * math.sin(x / 310) + 0.2 * math.cos(y / 230) + errors[x + 1]
+            error = (shade - (shade > 0.5)) / 16
+            errors[x + 2] += 7 * error
+            below[x:x + 3] = below[x] + 3 * error, below[x + 1] + 5 * error, error
+            row.append(b"\xff\xff\xff\xff" if shade > 0.5 else b"\0\0\0\xff")
+        rows.append(b"".join(row))
+        errors = below
+    return rows
+
+
+check("four greens", [b"".join(rng.choices(GREENS, k=SIDE)) for _ in range(SIDE)], 4)
+check("dither", dither(SIDE), 4)
