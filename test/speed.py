@@ -3,23 +3,28 @@
 Netpbm, and compressing the rows with zlib's defaults on one core.
 
 Other scripts share the cores with this one, so it measures processor time. A PNG's three trials run
-side by side, which allows three times as much of that.
+side by side, which allows three times as much of that. With --full, which slow/speed.sh gives, the
+pictures are larger and it goes by the clock.
 """
 import math
 import os
 import random
 import resource
 import subprocess
+import sys
 import time
 import zlib
 
 PROGRAM = os.environ["PROGRAM"]
-SIDE, LIMIT = 1024, 2 * 3
+IS_FULL = sys.argv[1:] == ["--full"]
+SIDE, LIMIT = (4096, 2) if IS_FULL else (1024, 2 * 3)
 GREENS = [b"\x0f\x38\x0f\xff", b"\x30\x62\x30\xff", b"\x8b\xac\x0f\xff", b"\x9b\xbc\x0f\xff"]
 rng = random.Random(1)
 
 
 def clock():
+    if IS_FULL:
+        return time.monotonic()
     return time.process_time() + sum(resource.getrusage(resource.RUSAGE_CHILDREN)[:2])
 
 
@@ -69,5 +74,32 @@ def dither(side):
     return rows
 
 
-check("four greens", [b"".join(rng.choices(GREENS, k=SIDE)) for _ in range(SIDE)], 4)
-check("dither", dither(SIDE), 4)
+def grain(width, height, color_size, color_count, density):
+    """A flat ground, where about this share of the pixels are drawn at random from the colors."""
+    drawn = round(256 * density)
+    numbers = bytes(byte % color_count if byte < drawn else 0 for byte in range(256))
+    pixels, raster = rng.randbytes(width * height).translate(numbers), bytearray(width * height * color_size)
+    for i in range(color_size):
+        raster[i::color_size] = pixels.translate(rng.randbytes(256))
+    return rows_of(raster, height)
+
+
+def rows_of(raster, height):
+    size = len(raster) // height
+    return [bytes(raster[at:at + size]) for at in range(0, len(raster), size)]
+
+
+side = 8192 if IS_FULL else SIDE
+check("four greens", [b"".join(rng.choices(GREENS, k=side)) for _ in range(side)], 4)
+check("dither", dither(2048 if IS_FULL else SIDE), 4)
+
+# Every kind of texture, from flat to noise. The slow one may be a trial that isn't kept, as in the
+# last, where only filtered rows repeat within zlib's reach.
+for size in [1, 3, 4, 8]:
+    height = 4 * SIDE // size
+    for count, density in [(1, 0), (2, 1 / 32), (3, 1 / 4), (2, 1), (4, 1), (16, 1)]:
+        check(f"{count} colors of {size} bytes at {density}", grain(SIDE, height, size, count, density), size)
+    check(f"noise of {size} bytes", rows_of(rng.randbytes(SIDE * height * size), height), size)
+    for count in [4, 256]:
+        stripes = grain(40_000 // size, 1, size, count, 1) * (SIDE * SIDE // 2500)
+        check(f"wide stripes in {count} colors of {size} bytes", stripes, size)
