@@ -176,9 +176,9 @@ def chart(x, y):
     return (200, 200, 200) if x % 50 == 0 or y % 25 == 0 else (255, 255, 255)
 
 
-def sprite_sheet():
-    colors = [tuple(rng.randbytes(4)) for _ in range(12)]
-    tiles = [[rng.choices(colors, range(12), k=16) for _ in range(16)] for _ in range(6)]
+def sprite_sheet(color_size, weights):
+    colors = [tuple(rng.randbytes(color_size)) for _ in weights]
+    tiles = [[rng.choices(colors, weights, k=16) for _ in range(16)] for _ in range(6)]
     bands = [rng.choices(tiles, k=12) for _ in range(8)]
     return [[pixel for tile in band for pixel in tile[y]] for band in bands for y in range(16)]
 
@@ -211,7 +211,14 @@ for _ in range(300):
     check_forged_stream(Header(30, 20, 8, 0), zlib.compress(shades))
 
 check_sizes("a chart", Header(320, 200, 8, 2), [[chart(x, y) for x in range(320)] for y in range(200)])
-check_sizes("a sprite sheet", Header(192, 128, 8, 6), sprite_sheet())
+check_sizes("a gray chart", Header(640, 200, 8, 0), [[chart(x, y)[1:2] for x in range(640)] for y in range(200)])
+check_sizes("a sprite sheet", Header(192, 128, 8, 6), sprite_sheet(4, range(12)))
+
+# The fewer the colors, the more places look alike at first, and the further it is to the right one.
+for color_type in [0, 2, 6]:
+    for weights in [[1, 1], [1, 1, 1, 1], [20, 1, 1]]:
+        check_sizes(f"a sheet of type {color_type} in {weights}", Header(192, 128, 8, color_type),
+                    sprite_sheet(CHANNELS[color_type], weights))
 
 for sides in [(MAX_SIDE, 1), (1, MAX_SIDE), (4000, 4096)]:
     check_large(Header(*sides, 8, 0))
