@@ -12,13 +12,18 @@ const min_length = 4
 const max_length = 258
 const hash_bits = 15
 
+// Noise has no matches to find. For each `patience` literals in a row, one more byte is passed over
+// between searches, up to the limit.
+const patience = 32
+const max_step = 8
+
 // Compresses the bytes from `start` on. A match is always looked for at the likely distance, such
 // as that of the row above.
 pub fn compress(bytes: [u8], start: Size, likely_distance: Size, is_last: Bool) -> List<u8> {
   claim never panics
 
   var finder = Finder.new(max(start - window_size, 0), likely_distance)
-  var out = Writer.new(), tokens = List<Token>(), at = start
+  var out = Writer.new(), tokens = List<Token>(), at = start, last_match_end = start
   while at < bytes.size {
     invariant tokens.size < tokens_in_block or at >= bytes.size
 
@@ -26,9 +31,11 @@ pub fn compress(bytes: [u8], start: Size, likely_distance: Size, is_last: Bool) 
     if found.length >= min_length {
       tokens.push(:repeat(u16(found.length), u16(found.distance)))
       at += found.length
+      last_match_end = at
     } else {
-      tokens.push(:literal(bytes[at]))
-      at += 1
+      literals = bytes[at..].first_items(min(1 + (at - last_match_end) / patience, max_step))
+      for byte in literals { tokens.push(:literal(byte)) }
+      at += literals.size
     }
 
     if tokens.size >= tokens_in_block and at < bytes.size {

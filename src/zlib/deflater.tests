@@ -37,3 +37,10 @@ test "a repeat is found as far back as the window reaches, even in the stretch b
 test "a long run takes about two bits for each match" {
   expect expect_read_back(List.filled(258_000, u8(7)), 0, 1000) < 300
 }
+
+test "short repeats are still found after a long stretch of noise" {
+  (count, size) = (200, 20)
+  words = noise(count * size)
+  shuffled = List.filled_by(words.size, i => words[i / size * 77 % count * size + i % size])
+  expect expect_read_back(words + shuffled, 0, 0) < words.size + 4 * count
+}
