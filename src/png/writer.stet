@@ -25,6 +25,7 @@ pub type Writer {
   lines: List<u8>,         // The row above the band, and then the band's. Each has a margin.
   history: List<u8> = [],  // The last of the bytes that have been compressed.
   checksum: u32 = 1,
+  last_band_size: Size = 0,  // As it was compressed.
 }
   claim @lines.size >= line_size(@header)
 
@@ -67,8 +68,8 @@ fn Writer.end_band(edit self, is_last: Bool) -> List<u8> {
   claim never panics
   claim terminates
 
-  results = parallel.map(strategies, strategy => @trial(strategy, is_last))
-  best = results.min_by(result => result.compressed.size) else panic("there are strategies")
+  best = @best_trial(is_last)
+  @last_band_size = best.compressed.size
 
   var data = if @history.is_empty() { deflater.header.list() } else { [] }
   data.extend(best.compressed)
@@ -85,9 +86,31 @@ fn Writer.end_band(edit self, is_last: Bool) -> List<u8> {
 // The filtered bytes begin with the history.
 data Trial { filtered: List<u8>, compressed: List<u8> }
 
-fn Writer.trial(self, strategy: Strategy, is_last: Bool) -> Trial {
+// A trial takes time as its result grows, and a bad one's can be many times the best one's. So they
+// all give up at a size that's guessed from the last band, and start again if that was too small.
+fn Writer.best_trial(self, is_last: Bool) -> Trial {
   claim never panics
+  claim terminates
   claim result.filtered.size >= @history.size
+
+  var max_size = 2 * @last_band_size + max(@lines.size - line_size(@header), band_size) / 200
+  loop {
+    decreases Size.largest() - max_size
+
+    var trials = parallel.map(strategies, strategy => @trial(strategy, is_last, max_size))
+    best = trials.find_min_by(trial => (trial is none, trial?.compressed.size else 0))
+      else panic("there are strategies")
+    if trials.swap_remove(best) is some(trial) { return trial }
+    max_size *= 4
+  }
+}
+
+fn Writer.trial(self, strategy: Strategy, is_last: Bool, max_size: Int) -> Trial? {
+  claim never panics
+  claim match result {
+    some(trial) => trial.filtered.size >= @history.size
+    none => max_size < Size.largest()
+  }
 
   (margin, size) = (@header.shape().color_size(), @header.size_of(@header.width))
   var filtered = copy @history
@@ -104,7 +127,8 @@ fn Writer.trial(self, strategy: Strategy, is_last: Bool) -> Trial {
     filters.apply(filter, line, above, margin, edit out[1..])
   }
 
-  Trial { compressed: deflater.compress(filtered, @history.size, 1 + size, is_last), filtered }
+  compressed = try deflater.compress(filtered, @history.size, 1 + size, is_last, max_size)
+  Trial { filtered, compressed }
 }
 
 // As PNG's standard suggests, the best filter is taken to be the one that leaves the least.

@@ -1,3 +1,4 @@
+import random
 import ./plain
 
 fn written(header: Header, raster: [u8], bytes_in_band: Size) -> List<u8> {
@@ -31,4 +32,17 @@ test "a smooth picture is filtered, and scattered tiles aren't" {
   noise = plain.any_raster(header, 3)
   tiles = List.filled_by(128 * 128, i => noise[Int(noise[i / 16]) % 16 * 16 + i % 16] *% 77)
   expect written(header, tiles, band_size).size < 2500
+}
+
+test "a band that's far larger than the last comes back, by its best trial" {
+  header = Header { width: 40_000, height: 9, color_type: :gray, depth: :bits8 }
+  var rng = random.new(1)
+  noise = List.filled_by(header.width, _ => u8(rng.below(256)))
+
+  // Each band has three like rows. They're wider than a match can reach, so they need a filter.
+  blank = List.filled(3 * header.width, u8(0))
+  raster = concat([blank, noise.repeat(3), blank])
+  file = written(header, raster, 3 * header.width)
+  expect plain.raster_in(file, header) == raster
+  expect header.width < file.size < header.width + 2000
 }

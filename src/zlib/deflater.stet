@@ -17,13 +17,23 @@ const hash_bits = 15
 const patience = 32
 const max_step = 8
 
-// Compresses the bytes from `start` on. A match is always looked for at the likely distance, such
-// as that of the row above.
-pub fn compress(bytes: [u8], start: Size, likely_distance: Size, is_last: Bool) -> List<u8> {
+// Compresses the bytes from `start` on, but gives up once the result is larger than `max_size`. A
+// match is always looked for at the likely distance, such as that of the row above.
+pub fn compress(
+  bytes: [u8],
+  start: Size,
+  likely_distance: Size,
+  is_last: Bool,
+  max_size: Int,
+) -> List<u8>? {
   claim never panics
+  claim if result is none { max_size < Size.largest() }
 
   var finder = Finder.new(max(start - window_size, 0), likely_distance)
   var out = Writer.new(), tokens = List<Token>(), at = start, last_match_end = start
+
+  // The bits that have been written, and those that the tokens' distances need in any code.
+  var least_bits = 0
   while at < bytes.size {
     invariant tokens.size < tokens_in_block or at >= bytes.size
 
@@ -32,6 +42,7 @@ pub fn compress(bytes: [u8], start: Size, likely_distance: Size, is_last: Bool) 
       tokens.push(:repeat(u16(found.length), u16(found.distance)))
       at += found.length
       last_match_end = at
+      least_bits += max(found.distance.bit_width() - 2, 0)
     } else {
       literals = bytes[at..].first_items(min(1 + (at - last_match_end) / patience, max_step))
       for byte in literals { tokens.push(:literal(byte)) }
@@ -41,12 +52,16 @@ pub fn compress(bytes: [u8], start: Size, likely_distance: Size, is_last: Bool) 
     if tokens.size >= tokens_in_block and at < bytes.size {
       blocks.write(tokens, false, edit out)
       tokens.clear()
+      least_bits = 8 * out.out.size
     }
+
+    if least_bits / 8 > max_size { return none }
   }
 
   blocks.write(tokens, is_last, edit out)
   if not is_last { blocks.write_padding(edit out) }
-  out.finish()
+  compressed = out.finish()
+  if compressed.size <= max_size { compressed } else { none }
 }
 
 data Match { length: Size = 0, distance: Size = 0 }
