@@ -68,6 +68,24 @@ test "the input is never overwritten" with scenarios {
   })
 }
 
+test "the output's partial file is refused as its input, but suits another output" with scenarios {
+  with_tool(() => {
+    (drawn, packed) = (picture.bytes.list(), packed_picture())
+    (command, hidden, output, given, wanted) = each(
+      ("pack", ".dots.fcp.9845eabc984d033a.saving~", "dots.fcp", drawn, packed),
+      ("unpack", ".out.pam.b851533d30d56eef.saving~", "out.pam", packed, drawn),
+    )
+
+    write_file(hidden, given)
+    expect run_command("{command} {hidden} {output}")
+      == refusal(2, "the input is the output's hidden, partial file, and would be deleted")
+    expect read_file_bytes(hidden) == given and read_file_bytes(output) is none
+
+    expect run_command("{command} {hidden} other") == CommandResult {}
+    expect read_file_bytes(hidden) == given and read_file_bytes("other") == wanted
+  })
+}
+
 test "files that can't be read or written have their own exit codes" with scenarios {
   with_tool(() => {
     expect run_command("pack x y") == refusal(2, `"x": no such file or folder`)
