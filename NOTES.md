@@ -12,7 +12,8 @@
 3. A region uses the wider neighborhood only when its trial cost is lower.
 4. A damaged file is refused. It doesn't crash or hang the command, or come back as a different
    picture.
-5. A run that fails never costs me a file: the input stays, and the output is whole or untouched.
+5. No run deletes its input, within the limits under "Any picture". And one that fails never costs me
+   a file: the output is whole or untouched.
 6. A packed PNG comes back with every sample, palette index and kept chunk exact, including colors
    under full transparency.
 7. A picture is written in the other format exactly, or not at all. No sample is scaled or cut.
@@ -95,7 +96,8 @@
   That can't be seen through a pipe, or on a system with no /dev/stdin and /dev/stdout. And the shell
   empties the file of a `>` before the command starts.
 - A run that's interrupted or killed may leave a hidden, partial file beside the output. The next run
-  that writes that output removes it.
+  that writes that output removes it. If that file is the run's input, it exits with 2 and changes
+  nothing, within the same limits as for an output that's the input.
 - The checksum is tested before anything is written. A forged file with a right checksum may only be
   refused partway, when some rows have already gone to standard output.
 - A change to the model changes the format, and needs a new version number. The format doesn't

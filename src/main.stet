@@ -5,11 +5,13 @@ import file_changes
 import file_details
 import io
 import system
+import unix { FileInfo }
 import ./container
 import ./conversion { Format, Output }
 import ./loading
 import ./netpbm
 import ./packer
+import ./partial
 import ./png/problem as png
 import ./printer
 import ./unpacker
@@ -22,7 +24,7 @@ claim never uses files except [
   file_changes.Writer.add,
 ]
 
-// Nothing is written until the output is known not to be the input.
+// Nothing is written until neither the output nor its partial file is found to be the input.
 claim before io.save_or_print(path) { is_not_the_input(path) }
 claim before file_changes.save_by_writer(path) { is_not_the_input(path) }
 
@@ -142,6 +144,50 @@ fn check_distinct(input: cli.FileOrDash, output: cli.FileOrDash) {
   if (from, to) is (some(source), some(target)) and source.is_same_file(target) {
     fail Failure.cannot_start("the output would overwrite the input")
   }
+
+  if (from, output.path()) is (some(source), some(path)) {
+    name = real_name(input.path() else "/dev/stdin")
+    is_partial = is_partial_file(source, name, path) catch e {
+      // A save can't remove what can't be reached, and will say so itself.
+      if e.reason is not :missing | :not_folder | :invalid | :denied {
+        fail Failure.write_failed("{e}")
+      }
+
+      false
+    }
+
+    if is_partial {
+      fail Failure.cannot_start(
+        "the input is the output's hidden, partial file, and would be deleted"
+      )
+    }
+  }
+}
+
+// A file's own name, past any links. If those can't be followed, as for a pipe, it's the path's.
+fn real_name(path: Path) -> List<u8> {
+  whole = io.real_path(path) catch _ { return path.name()?.bytes else [] }
+  system.raw_name_bytes(whole.cut_last('/').1 else whole)
+}
+
+// The partial file is beside the file that the output leads to.
+fn is_partial_file(input: io.Stat, input_name: [u8], output: Path) -> Bool {
+  target = file_details.resolve_link(output)
+  target_name = target.name() else return false
+  folder = match FileInfo.open_parent(target, :read) {
+    :ok(opened) => opened
+    :failed(reason) => fail io.error(output, reason)
+  }
+
+  for name in partial.names_for(target_name.bytes, input_name) {
+    match FileInfo.stat(:below(folder.id(), name), false) {
+      :ok(found) => if (found.device, found.inode) == (input.device, input.inode) { return true }
+      :failed(:missing) => {}
+      :failed(reason) => fail io.error(output, reason)
+    }
+  }
+
+  false
 }
 
 // The file that an operand names, or for a dash, the one that its stream is redirected to. A

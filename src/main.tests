@@ -90,6 +90,7 @@ test "files that can't be read or written have their own exit codes" with scenar
   with_tool(() => {
     expect run_command("pack x y") == refusal(2, `"x": no such file or folder`)
     expect run_command("pack in.ppm x/y") == refusal(3, `"x/y": no such file or folder`)
+    expect run_command("pack old {each("x/y", "old/y")}").exit_code == 1
     expect run_command("pack in.ppm").exit_code == 2
     expect run_command("--help").stdout.contains("usage")
     expect run_command("--help").stdout.contains("PNG")

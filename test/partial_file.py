@@ -73,7 +73,7 @@ PACKED = pack(PICTURE)
 pathlib.Path("slow.fcp").write_bytes(pack(b"P5\n8192 8192\n255\n" + bytes(1 << 26)))
 os.mkdir("elsewhere")
 
-NAMES = ["out.pam", "Ünï.PAM", ".a-2.b", os.fsdecode(b"a\xffb"), "n" * 222, "n" * 255, "a" + "é" * 120,
+NAMES = ["out.pam", "Ünï.PAM", ".a-2.b", "a.", os.fsdecode(b"a\xffb"), "n" * 222, "n" * 255, "a" + "é" * 120,
          "aaa" + "😀" * 60, os.fsdecode(b"\x80" * 250)]
 for name, target in [(name, None) for name in NAMES] + [("link", "below/target"), ("link", "below/link")]:
     os.makedirs("runs/below")
