@@ -243,6 +243,25 @@ test "--strip changes nothing for a picture that has no extras" with scenarios {
   })
 }
 
+// Packs a PNG with this chunk on each side of its pixels, and returns whether both came back.
+fn comes_back(name: Str) -> Bool {
+  bare = plain.chunks_for(Header { width: 2, height: 1, color_type: :gray, depth: :bits8 }, "ab")
+  [first, pixels, last] = bare else panic("there are three")
+  (before, after) = (Chunk { name, data: "before" }, Chunk { name, data: "after" })
+  file = plain.file_of([first, before, pixels, after, last])
+  expect packed_with("--strip", file) == packed_with("", plain.file_of(bare))
+
+  expect run_command("unpack - out.png", input: packed_with("", file)) == CommandResult {}
+  found = plain.chunks_of(read_file_bytes("out.png") else [])
+  if found.size == bare.size { return false }
+  expect found == [first, before, found[2], after, last]
+  true
+}
+
+test "a picture keeps its scale, its calibration and its stereo layout" with scenarios {
+  with_tool(() => { expect comes_back(each("sCAL", "pCAL", "sTER")) })
+}
+
 test "only pack has --strip" with scenarios {
   with_tool(() => {
     expect run_command("pack --help").stdout.contains("--strip")
