@@ -262,6 +262,16 @@ test "a picture keeps its scale, its calibration and its stereo layout" with sce
   with_tool(() => { expect comes_back(each("sCAL", "pCAL", "sTER")) })
 }
 
+// These are all the ancillary chunks of PNG's third edition and its registered extensions, except
+// tRNS and animation, which have rules of their own.
+test "each registered chunk comes back, unless it signs the file's bytes" with scenarios {
+  standard = "cHRM gAMA iCCP sBIT sRGB cICP mDCV cLLI tEXt zTXt iTXt bKGD hIST pHYs sPLT eXIf tIME"
+  extensions = "oFFs pCAL sCAL gIFg gIFt gIFx sTER fRAc dSIG"
+  with_tool(() => {
+    for name in "{standard} {extensions}".words() { expect comes_back(name) == (name != "dSIG") }
+  })
+}
+
 test "only pack has --strip" with scenarios {
   with_tool(() => {
     expect run_command("pack --help").stdout.contains("--strip")
