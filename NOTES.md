@@ -19,7 +19,7 @@
 7. A picture is written in the other format exactly, or not at all. No sample is scaled or cut.
 8. No PNG, however damaged or forged, crashes or hangs the command.
 9. Files that are already packed always unpack, and a Netpbm picture packs to the same bytes as ever.
-   So does a PNG, without `--strip`.
+   So does a PNG without `--strip`, unless it has an sCAL, pCAL or sTER chunk.
 10. Nothing of a chunk that `--strip` leaves out is in the packed file.
 11. `--strip` never changes whether a picture is refused.
 
@@ -31,8 +31,8 @@
 - It comes back with its size, color type, bit depth and samples, and without interlacing. An indexed
   one keeps each index and its whole palette, in order.
 - Other chunks come back byte for byte, in order, on the same side of the pixel data. Of those marked
-  unsafe to copy, only PLTE, tRNS, gAMA, cHRM, sRGB, iCCP, cICP, mDCV, cLLI, sBIT, bKGD, hIST, sPLT
-  and tIME are kept.
+  unsafe to copy, only PLTE, tRNS, gAMA, cHRM, sRGB, iCCP, cICP, mDCV, cLLI, sBIT, bKGD, hIST, sPLT,
+  tIME, sCAL, pCAL and sTER are kept.
 - Apart from PLTE and tRNS, only a kept chunk's checksum is checked. A gAMA that's malformed, repeated
   or out of place comes back as it was.
 - A palette may have more entries than its bit depth can reach, up to 256.
@@ -48,6 +48,7 @@
   picture with an alpha channel, is a second one, or comes after the pixels or before an indexed
   picture's palette.
 - A packed PNG is in version 2 of the format, which older builds refuse as a version they don't know.
+  A build that drops sCAL, pCAL and sTER refuses a packed file that has one, as damaged.
 
 ### Leaving out a PNG's extras
 - `pack --strip` leaves out the ancillary chunks, whose names begin with a small letter, on both sides

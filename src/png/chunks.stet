@@ -48,7 +48,7 @@ pub type Role = pixels | end | kept | dropped
 // These are marked unsafe to copy, but still hold of the same samples.
 const still_true: List<Text> = [
   "PLTE", "tRNS", "gAMA", "cHRM", "sRGB", "iCCP", "cICP", "mDCV", "cLLI", "sBIT", "bKGD", "hIST",
-  "sPLT", "tIME",
+  "sPLT", "tIME", "sCAL", "pCAL", "sTER",
 ]
 
 pub fn role_of(name: [u8]) -> Role fails Problem {

@@ -14,12 +14,12 @@ test "a wrong checksum, name or size is refused" {
 }
 
 test "chunks that are safe to copy are kept, and so are just the ticket's others" {
-  listed = "PLTE tRNS gAMA cHRM sRGB iCCP cICP mDCV cLLI sBIT bKGD hIST sPLT tIME"
+  listed = "PLTE tRNS gAMA cHRM sRGB iCCP cICP mDCV cLLI sBIT bKGD hIST sPLT tIME sCAL pCAL sTER"
   for name in "{listed} tEXt zTXt iTXt pHYs eXIf prVt abcd gama".words() {
     expect role_of(name) == :kept
   }
 
-  expect role_of(each("prVT", "sCAL", "dSIG", "iDOT", "gAmA")) == :dropped
+  expect role_of(each("prVT", "sCaL", "dSIG", "iDOT", "gAmA")) == :dropped
   expect role_of(each("CgBI", "ABCd", "Plte")) fails :unknown_chunk
   expect role_of(each("acTL", "fcTL", "fdAT")) fails :animated
 }
