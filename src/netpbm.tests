@@ -33,6 +33,18 @@ test "comments and extra blanks are skipped" {
   expect parse(file).shape == Shape { form: :gray_alpha, width: 1, height: 1, max_sample: 256 }
 }
 
+test "a blank or a comment has to follow the form's name" {
+  expect parse(each("P51 1 255 a", "P61 1 255 abc")) fails :bad_header
+  expect parse("P7WIDTH 1\nHEIGHT 1\nDEPTH 1\nMAXVAL 255\nENDHDR\na") fails :bad_header
+}
+
+test "a vertical tab is a blank, but only one of them ends the header" {
+  expect parse("P5# no blank before this\n2\u{b}1\u{b}255\u{b}\u{b}b") == Picture {
+    shape: Shape { form: :pgm, width: 2, height: 1, max_sample: 255 },
+    raster: "\u{b}b",
+  }
+}
+
 test "a PAM file with no tuple type is known by its depth" {
   expect parse(pam("WIDTH 1\nHEIGHT 1\nDEPTH 4\nMAXVAL 255", "abcd")).shape.form == :rgb_alpha
   expect parse(pam("WIDTH 1\nHEIGHT 1\nDEPTH 1\nMAXVAL 255", "a")).shape.form == :gray
