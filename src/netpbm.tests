@@ -35,6 +35,7 @@ test "comments and extra blanks are skipped" {
 
 test "a blank or a comment has to follow the form's name" {
   expect parse(each("P51 1 255 a", "P61 1 255 abc")) fails :bad_header
+  expect parse("P7# note\nWIDTH 1\nHEIGHT 1\nDEPTH 1\nMAXVAL 255\nENDHDR\na").raster == "a"
   expect parse("P7WIDTH 1\nHEIGHT 1\nDEPTH 1\nMAXVAL 255\nENDHDR\na") fails :bad_header
 }
 
@@ -43,6 +44,34 @@ test "a vertical tab is a blank, but only one of them ends the header" {
     shape: Shape { form: :pgm, width: 2, height: 1, max_sample: 255 },
     raster: "\u{b}b",
   }
+}
+
+// Each _ is a gap that needs a blank, and each ~ is one that may have one.
+const gapped: List<Text> = [
+  "P5_2_1_255_ab",
+  "P6_2_1_255_abcdef",
+  "P7_WIDTH_2~\n~HEIGHT_1~\n~\n~# note\nDEPTH_1\nMAXVAL_255\nTUPLTYPE_GRAYSCALE~\n~ENDHDR~\nab",
+]
+
+test "every gap in a header takes each of C's six blanks, and no other byte" {
+  for pattern in gapped {
+    spaced = pattern.replace("_", " ").replace("~", " ")
+    wanted = parse(spaced)
+    for at, mark in pattern.bytes {
+      if mark is not '_' | '~' { continue }
+      (before, after) = (spaced.bytes[..at], spaced.bytes[at + 1..])
+      expect reads_as(concat([before, after]), wanted) == (mark == '~')
+      for byte in 0..256 {
+        // These also start a comment, or end a PAM's line.
+        if u8(byte) == '#' or (u8(byte) == '\n' and pattern.starts_with("P7")) { continue }
+        expect reads_as(concat([before, [u8(byte)], after]), wanted) == (byte is 9..=13 | 32)
+      }
+    }
+  }
+}
+
+fn reads_as(file: [u8], wanted: Picture) -> Bool {
+  (parse(file) catch _ { return false }) == wanted
 }
 
 test "a PAM file with no tuple type is known by its depth" {
