@@ -73,6 +73,8 @@
 ### Netpbm
 - Pixels, size, Netpbm form and maximum sample value come back. The header is written in Netpbm's
   usual spelling, so its comments and spacing don't.
+- A blank or a comment must follow `P5`, `P6` or `P7`. A header's blanks are the space, tab, line feed,
+  vertical tab, form feed and carriage return.
 - Tuple types other than Netpbm's standard six are refused, as are PBM and the plain-text forms.
 - A PAM file with no tuple type comes back with the usual one for its depth, so a second or fourth
   channel is then called alpha.

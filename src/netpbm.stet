@@ -16,13 +16,16 @@ pub table Problem | message: Str {
 const digits = ascii_set("0123456789")
 const line_ends = ascii_set("\r\n")
 
+// Unlike `trim` and `words`, Netpbm counts a vertical tab.
+const blanks = ascii_set(" \t\n\u{b}\u{c}\r")
+
 // Returns the picture's shape, and where its raster starts. The bytes may be just the start of the
 // file. If they end too soon, this fails with `bad_header`.
 pub fn parse_header(start: [u8]) -> (Shape, Int) fails Problem {
   (shape, raster) = match start.first_items(2) {
-    ['P', '5'] => split_pnm(start[2..], :pgm)
-    ['P', '6'] => split_pnm(start[2..], :ppm)
-    ['P', '7'] => split_pam(start[2..])
+    ['P', '5'] => split_pnm(after_name(start), :pgm)
+    ['P', '6'] => split_pnm(after_name(start), :ppm)
+    ['P', '7'] => split_pam(after_name(start))
     else => fail :unknown_format
   }
 
@@ -54,6 +57,13 @@ fn checked_shape(form: Form, width: Int, height: Int, max_sample: Int) -> Shape 
   }
 }
 
+// What follows the form's name, which has to begin with a blank or a comment.
+fn after_name(start: [u8]) -> [u8] fails Problem {
+  next = start.get(2) else fail :bad_header
+  if not blanks.has(next) and next != '#' { fail :bad_header }
+  start[2..]
+}
+
 // Splits what follows "P5" or "P6" into the shape and the raster.
 fn split_pnm(body: [u8], form: Form) -> (Shape, [u8]) fails Problem {
   (width, after_width) = split_number(body)
@@ -62,14 +72,14 @@ fn split_pnm(body: [u8], form: Form) -> (Shape, [u8]) fails Problem {
 
   // Exactly one blank ends the header, since the first pixel's bytes may look like more of them.
   rest = skip_comment(after_max)
-  if rest.is_empty() or not rest[0].is_space() { fail :bad_header }
+  if rest.is_empty() or not blanks.has(rest[0]) { fail :bad_header }
   (checked_shape(form, width, height, max_sample), rest[1..])
 }
 
 // Reads a number that may come after blanks and comments, and returns it with the bytes after it.
 fn split_number(bytes: [u8]) -> (Int, [u8]) fails Problem {
-  var rest = bytes.trim_start()
-  while rest.starts_with("#") { rest = skip_comment(rest).trim_start() }
+  var rest = bytes.trim_start_chars(blanks)
+  while rest.starts_with("#") { rest = skip_comment(rest).trim_start_chars(blanks) }
   end = rest.skip(0, digits)
   (number(rest[..end]), rest[end..])
 }
@@ -88,16 +98,17 @@ fn split_pam(body: [u8]) -> (Shape, [u8]) fails Problem {
   loop {
     (line, some(after)) = rest.cut('\n') else fail :bad_header
     rest = after
-    if line.trim().is_empty() or line.trim().starts_with("#") { continue }
-    match line.words_n(2) {
-      ["WIDTH", value] => set_field(edit width, value)
-      ["HEIGHT", value] => set_field(edit height, value)
-      ["DEPTH", value] => set_field(edit depth, value)
-      ["MAXVAL", value] => set_field(edit max_sample, value)
+    (key, after_key) = line.trim_chars(blanks).cut_in(blanks)
+    if key.is_empty() or key.starts_with("#") { continue }
+    match (key, after_key?.trim_start_chars(blanks)) {
+      ("WIDTH", some(value)) => set_field(edit width, value)
+      ("HEIGHT", some(value)) => set_field(edit height, value)
+      ("DEPTH", some(value)) => set_field(edit depth, value)
+      ("MAXVAL", some(value)) => set_field(edit max_sample, value)
       // PAM joins several of these with blanks, which no standard type has.
-      ["TUPLTYPE", _] if tuple_type is not none => fail :bad_tuple_type
-      ["TUPLTYPE", value] => tuple_type = value.trim()
-      ["ENDHDR"] => break
+      ("TUPLTYPE", some(_)) if tuple_type is not none => fail :bad_tuple_type
+      ("TUPLTYPE", some(value)) => tuple_type = value
+      ("ENDHDR", none) => break
       else => fail :bad_header
     }
   }
@@ -114,7 +125,7 @@ fn split_pam(body: [u8]) -> (Shape, [u8]) fails Problem {
 
 // A header that gives a field two values can't come back as it was.
 fn set_field(edit field: Int?, word: [u8]) fails Problem {
-  value = number(word.trim())
+  value = number(word)
   if field is some(earlier) and earlier != value { fail :bad_header }
   field = value
 }
