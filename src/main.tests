@@ -177,6 +177,20 @@ test "only the option chooses a format, and only png or netpbm" with scenarios {
   })
 }
 
+test "the help says what --format does" with scenarios {
+  help = """
+    usage: fewcolor unpack [options] PACKED PICTURE
+    restore the picture
+      --format NAME  write this format, not the one that was packed (one of png, netpbm)
+      -h, --help
+
+    """
+
+  with_tool(() => {
+    expect run_command("unpack --help") == CommandResult { stdout: help }
+  })
+}
+
 const sprite = Header { width: 3, height: 2, color_type: :indexed, depth: :bits4 }
 const indexes: List<u8> = [3, 0, 0, 3, 1, 0]
 
