@@ -45,7 +45,7 @@ data Pack {
 }
 
 data Unpack {
-  format: Format?,  // write PNG or Netpbm, whichever was packed
+  format: Format?,  // write this format, not the one that was packed
 }
 
 Options is cli.Cli { command as "COMMAND" }
