@@ -31,18 +31,17 @@ pub fn compress(
 
   var finder = Finder.new(max(start - window_size, 0), likely_distance)
   var out = Writer.new(), tokens = List<Token>(), at = start, last_match_end = start
-
-  // The bits that have been written, and those that the tokens' distances need in any code.
-  var least_bits = 0
+  var distance_bits = 0  // The tokens' distances need this many, whatever their codes.
   while at < bytes.size {
     invariant tokens.size < tokens_in_block or at >= bytes.size
+    invariant 0 <= distance_bits <= 16 * tokens.size
 
     found = finder.longest(bytes, at)
     if found.length >= min_length {
       tokens.push(:repeat(u16(found.length), u16(found.distance)))
       at += found.length
       last_match_end = at
-      least_bits += max(found.distance.bit_width() - 2, 0)
+      distance_bits += max(found.distance.bit_width() - 2, 0)
     } else {
       literals = bytes[at..].first_items(min(1 + (at - last_match_end) / patience, max_step))
       for byte in literals { tokens.push(:literal(byte)) }
@@ -52,10 +51,10 @@ pub fn compress(
     if tokens.size >= tokens_in_block and at < bytes.size {
       blocks.write(tokens, false, edit out)
       tokens.clear()
-      least_bits = 8 * out.out.size
+      distance_bits = 0
     }
 
-    if least_bits / 8 > max_size { return none }
+    if out.out.size + distance_bits / 8 > max_size { return none }
   }
 
   blocks.write(tokens, is_last, edit out)
