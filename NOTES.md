@@ -1,10 +1,7 @@
 # Notes
 
 ## Open questions about the spec
-- **Should `--strip` leave out a tRNS chunk that makes pixels transparent?** Its ticket leaves out every
-  chunk whose name begins with a small letter, and tRNS is one. But those pixels would come back
-  opaque, against rule 1, which the ticket doesn't lift. So taken as no: tRNS stays if some pixel is
-  less than opaque by it, and is left out otherwise.
+None.
 
 ## Rules that must always hold
 1. Every pixel comes back exactly, including the color hidden under full transparency.
@@ -22,6 +19,7 @@
    So does a PNG without `--strip`, unless it has an sCAL, pCAL or sTER chunk.
 10. Nothing of a chunk that `--strip` leaves out is in the packed file.
 11. `--strip` never changes whether a picture is refused.
+12. Writing a PNG takes seconds where usual writers take seconds.
 
 ## Other rules that a user would notice
 ### PNG
@@ -37,7 +35,10 @@
   or out of place comes back as it was.
 - A palette may have more entries than its bit depth can reach, up to 256.
 - The compressed bytes may differ, as may the spare bits at the end of a row. A chart or a sprite
-  sheet is at most about a third larger than usual PNG writers make it.
+  sheet is at most about a third larger than usual PNG writers make it. A narrow strip of repeated
+  frames can come back about half as large again as a usual PNG.
+- On four cores, writing a large PNG takes at most about twice as long as unpacking it to Netpbm and
+  compressing its rows in the usual way on one core.
 - `pack` exits with 1 and writes nothing if a PNG has:
   - an early end, bytes after its end or after its compressed data, or any wrong checksum;
   - an impossible header, broken compressed data, or too few or too many pixels;
