@@ -14,6 +14,9 @@ import ./samples
 // Enough bytes that a band's own codes and chunk cost little, even in a blank picture.
 const band_size = 1 << 20
 
+// A band of a flat chart shrinks at least this many times, as a rule.
+const flat_ratio = 200
+
 type Strategy = always(Filter) | best_for_each_row
 
 const strategies: [Strategy; 3] = [:always(:plain), :always(:up), :best_for_each_row]
@@ -93,7 +96,8 @@ fn Writer.best_trial(self, is_last: Bool) -> Trial {
   claim terminates
   claim result.filtered.size >= @history.size
 
-  var max_size = 2 * @last_band_size + max(@lines.size - line_size(@header), band_size) / 200
+  flat_size = max(@lines.size - line_size(@header), band_size) / flat_ratio
+  var max_size = 2 * @last_band_size + flat_size
   loop {
     decreases Size.largest() - max_size
 
