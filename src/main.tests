@@ -23,6 +23,13 @@ fn refusal(exit_code: Int, message: Str) -> CommandResult {
   CommandResult { exit_code, stderr: "fewcolor: {message}\n" }
 }
 
+// The standard output of a command that has to succeed.
+fn printed_by(command: Str) -> List<u8> {
+  done = run_command(command)
+  expect done.exit_code == 0 and done.stderr == ""
+  copy done.stdout.bytes
+}
+
 test "a picture comes back byte for byte" with scenarios {
   with_tool(() => {
     expect run_command("pack in.ppm packed") == CommandResult {}
@@ -36,6 +43,39 @@ test "a dash is standard input or output, and a header comes back tidied" with s
     expect run_command("pack - packed", input: "P5 # note\n2 1 255 ab") == CommandResult {}
     packed = read_file_bytes("packed") else []
     expect run_command("unpack - -", input: packed) == CommandResult { stdout: "P5\n2 1\n255\nab" }
+  })
+}
+
+test "hidden colors come back, and a refused unpack leaves the packed file alone" with scenarios {
+  fields = "P7\nWIDTH 2\nHEIGHT 2\nDEPTH 4\nMAXVAL 255\n"
+  raster = concat(["red", [0], "sky", [0], "red", [127], "red", [0]])
+  with_tool(() => {
+    write_file("ghost.pam", concat([fields, "ENDHDR\n", raster]))
+    expect run_command("pack ghost.pam ghost.fcp") == CommandResult {}
+    expect run_command("unpack ghost.fcp ./ghost.fcp")
+      == refusal(2, "the output would overwrite the input")
+    expect run_command("unpack ghost.fcp nowhere/ghost.pam")
+      == refusal(3, `"nowhere/ghost.pam": no such file or folder`)
+    expect run_command("unpack ghost.pam ghost.fcp")
+      == refusal(1, "ghost.pam: not a packed picture")
+
+    expect printed_by("unpack ghost.fcp -")
+      == concat([fields, "TUPLTYPE RGB_ALPHA\nENDHDR\n", raster])
+  })
+}
+
+test "samples of two bytes come back, even above the maximum" with scenarios {
+  deep = concat(["P5\n3 1\n300\n", [1], ",ab", [0, 1]])
+  with_tool(() => {
+    expect run_command("pack - deep.fcp", input: deep) == CommandResult {}
+    expect printed_by("unpack deep.fcp -") == deep
+  })
+}
+
+test "a second picture is refused, since it would be lost" with scenarios {
+  with_tool(() => {
+    expect run_command("pack - -", input: "P5 1 1 255 aP5 1 1 255 b")
+      == refusal(1, "standard input: there's more data after the picture's last pixel")
   })
 }
 
