@@ -5,4 +5,4 @@ limits src/main.stet
   // The two streams are looked up by name, to see whether the output is the input.
   may read $1, /dev/stdin, /dev/stdout
   may edit $2
-  only src/main, src/loading may use files
+  only src/main, src/clash, src/loading may use files

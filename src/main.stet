@@ -1,17 +1,16 @@
-// The fewcolor command. Only this module and src/loading.stet touch files.
+// The fewcolor command. Only this module writes files.
 import cli
 import cores
 import file_changes
 import file_details
 import io
 import system
-import unix { FileInfo }
+import ./clash
 import ./container
 import ./conversion { Format, Output }
 import ./loading
 import ./netpbm
 import ./packer
-import ./partial
 import ./png/problem as png
 import ./printer
 import ./unpacker
@@ -24,12 +23,12 @@ claim never uses files except [
   file_changes.Writer.add,
 ]
 
-// Nothing is written until neither the output nor its partial file is found to be the input.
-claim before io.save_or_print(path) { is_not_the_input(path) }
-claim before file_changes.save_by_writer(path) { is_not_the_input(path) }
+// Nothing is written until it's found not to destroy the input.
+claim before io.save_or_print(path) { spares_the_input(path) }
+claim before file_changes.save_by_writer(path) { spares_the_input(path) }
 
-spec fn is_not_the_input(path: Path?) -> Bool {
-  any check_distinct(_, output) returned _ { output.path() == path }
+spec fn spares_the_input(path: Path?) -> Bool {
+  any clash.find(_, output) returned found { output == path and found is none }
 }
 
 // Packs diagrams and pixel art without loss. Write - for standard input or output.
@@ -63,7 +62,7 @@ fn pack(input: cli.FileOrDash, output: cli.FileOrDash, strip: Bool) {
   claim before io.save_or_print(_) { packer.pack returned _ }
   claim file_changes.save_by_writer never called
 
-  check_distinct(input, output)
+  check_input_is_spared(input, output)
   picture = loading.load(input.path(), strip: strip) catch e {
     fail match e {
       netpbm.Problem(problem) => bad_input(input, problem.message)
@@ -91,7 +90,7 @@ fn unpack(input: cli.FileOrDash, output: cli.FileOrDash, format: Format?) {
     container.read returned _ and conversion.convert returned _
   }
 
-  check_distinct(input, output)
+  check_input_is_spared(input, output)
   file = read_packed(input.path()) catch e {
     fail match e {
       container.Problem(problem) => bad_input(input, problem.message)
@@ -138,66 +137,15 @@ fn is_ordinary(path: Path) -> Bool {
   found is none or found?.kind == :file
 }
 
-fn check_distinct(input: cli.FileOrDash, output: cli.FileOrDash) {
-  from = file_behind(input, "/dev/stdin") catch e { fail Failure.cannot_start("{e}") }
-  to = file_behind(output, "/dev/stdout") catch e { fail Failure.write_failed("{e}") }
-  if (from, to) is (some(source), some(target)) and source.is_same_file(target) {
-    fail Failure.cannot_start("the output would overwrite the input")
-  }
-
-  if (from, output.path()) is (some(source), some(path)) {
-    name = real_name(input.path() else "/dev/stdin")
-    is_partial = is_partial_file(source, name, path) catch e {
-      // A save can't remove what can't be reached, and will say so itself.
-      if e.reason is not :missing | :not_folder | :invalid | :denied {
-        fail Failure.write_failed("{e}")
-      }
-
-      false
-    }
-
-    if is_partial {
-      fail Failure.cannot_start(
-        "the input is the output's hidden, partial file, and would be deleted"
-      )
-    }
-  }
-}
-
-// A file's own name, past any links. If those can't be followed, as for a pipe, it's the path's.
-fn real_name(path: Path) -> List<u8> {
-  whole = io.real_path(path) catch _ { return path.name()?.bytes else [] }
-  system.raw_name_bytes(whole.cut_last('/').1 else whole)
-}
-
-// The partial file is beside the file that the output leads to.
-fn is_partial_file(input: io.Stat, input_name: [u8], output: Path) -> Bool {
-  target = file_details.resolve_link(output)
-  target_name = target.name() else return false
-  folder = match FileInfo.open_parent(target, :read) {
-    :ok(opened) => opened
-    :failed(reason) => fail io.error(output, reason)
-  }
-
-  for name in partial.names_for(target_name.bytes, input_name) {
-    match FileInfo.stat(:below(folder.id(), name), false) {
-      :ok(found) => if (found.device, found.inode) == (input.device, input.inode) { return true }
-      :failed(:missing) => {}
-      :failed(reason) => fail io.error(output, reason)
+fn check_input_is_spared(input: cli.FileOrDash, output: cli.FileOrDash) {
+  found = clash.find(input.path(), output.path()) catch e {
+    fail match e {
+      :input(reason) => Failure.cannot_start("{reason}")
+      :output(reason) => Failure.write_failed("{reason}")
     }
   }
 
-  false
-}
-
-// The file that an operand names, or for a dash, the one that its stream is redirected to. A
-// terminal or a socket doesn't count, since one may well be both streams.
-fn file_behind(operand: cli.FileOrDash, stream: Path) -> io.Stat? {
-  if operand.path() is some(path) { return io.stat(path) }
-
-  // A stream still works on a system that has no name for it.
-  found = try (io.stat(stream) catch _ { none })
-  if found.kind is :file | :block_device { found } else { none }
+  if found is some(reason) { fail Failure.cannot_start(reason.message) }
 }
 
 // Another kind of file may be huge, so it's refused before the rest of it is read.
