@@ -13,7 +13,6 @@ import ./netpbm
 import ./packer
 import ./png/problem as png
 import ./printer
-import ./unpacker
 
 // A file is only written by a call that saves all of it or nothing.
 claim never uses files except [
@@ -115,19 +114,10 @@ fn write_picture(picture: Output, path: Path?) {
   if path is some(name) and is_ordinary(name) {
     // Writing to such a file never waits, so another core can decode meanwhile.
     file_changes.save_by_writer(name, (edit out) => {
-      var rows = printer.start(picture, bytes => out.add(bytes))
-      unpacker.unpack_on_two_cores(
-        picture.pixels,
-        row => rows.add_row(row, bytes => out.add(bytes)),
-      )
-      printer.end(picture, bytes => out.add(bytes))
+      printer.print_on_two_cores(picture, bytes => out.add(bytes))
     })
   } else {
-    io.save_or_print(path, add => {
-      var rows = printer.start(picture, add)
-      unpacker.unpack(picture.pixels, row => rows.add_row(row, add))
-      printer.end(picture, add)
-    })
+    io.save_or_print(path, add => printer.print(picture, add))
   }
 }
 
