@@ -26,21 +26,24 @@ pub table Problem | message: Str {
   bad_body        | "damaged: its pixels don't match its header"
 }
 
-// The outline is empty unless a PNG was packed.
-pub data Contents { shape: Shape, colors: List<Color>, body: [u8], outline: [u8] = [] }
+// Only a PNG has an outline, which is never empty.
+pub data Contents { shape: Shape, colors: List<Color>, body: [u8], outline_bytes: [u8]? = none }
   where 1 <= colors.size <= max_colors
 
 pub fn write(contents: Contents) -> List<u8> {
   claim if read(result) returns back {
-    back.shape == contents.shape and back.body == contents.body and back.outline == contents.outline
+    back.shape == contents.shape
+      and back.body == contents.body
+      and back.outline_bytes == contents.outline_bytes
   }
 
-  Contents { shape, colors, body, outline } = contents
+  Contents { shape, colors, body, outline_bytes } = contents
   header = Header { shape, color_count: colors.size }
-  var file = write_opening(outline)
+  var file = write_opening(outline_bytes)
   header.put(edit file)
   for done, color in colors {
-    invariant file.size == opening(outline).size + header.bytes().size + done * shape.color_size()
+    invariant file.size
+      == opening(outline_bytes).size + header.bytes().size + done * shape.color_size()
 
     file.extend(color.le_bytes()[..shape.color_size()])
   }
@@ -53,15 +56,15 @@ pub fn write(contents: Contents) -> List<u8> {
 pub fn read(file: [u8]) -> Contents fails Problem {
   claim never panics
   claim if succeeds { has_right_checksum(file) }
-  claim every header: Header, outline: List<u8> {
-    (opened, end) = (opening(outline).size, file.size - checksum_size)
+  claim every header: Header, outline_bytes: List<u8>? {
+    (opened, end) = (opening(outline_bytes).size, file.size - checksum_size)
     if succeeds
         and end >= opened
-        and file[..end].starts_with(opening(outline))
+        and file[..end].starts_with(opening(outline_bytes))
         and file[..end][opened..].starts_with(header.bytes()) {
       start = opened + header.bytes().size + header.color_count * header.shape.color_size()
       result.shape == header.shape
-        and result.outline == outline
+        and result.outline_bytes == outline_bytes
         and start <= end
         and result.body == file[start..end]
     }
@@ -72,13 +75,13 @@ pub fn read(file: [u8]) -> Contents fails Problem {
 
   checked = file[..file.size - checksum_size]
   var at = header_start
-  outline = read_outline(checked, edit at)
+  outline_bytes = read_outline_bytes(checked, edit at)
   Header { shape, color_count } = Header.read(checked, edit at)
   color_size = shape.color_size()
   body_start = at + color_count * color_size
   stored = checked.slice(at, body_start) else fail :bad_header
   colors = List.filled_by(color_count, i => palette.color_at(stored, i, color_size))
-  Contents { shape, colors, body: checked[body_start..], outline }
+  Contents { shape, colors, body: checked[body_start..], outline_bytes }
 }
 
 // Refuses what isn't a packed file of a known version. It only needs the first `header_start`
@@ -96,35 +99,35 @@ fn has_right_checksum(file: [u8]) -> Bool {
 }
 
 // The bytes before the header.
-spec fn opening(outline: [u8]) -> [u8] {
-  if outline.size == 0 { return magic.bytes + [netpbm_version] }
-  magic.bytes + [png_version] + leb128.encoding(outline.size) + outline
+spec fn opening(outline_bytes: [u8]?) -> [u8] {
+  bytes = outline_bytes else return magic.bytes + [netpbm_version]
+  magic.bytes + [png_version] + leb128.encoding(bytes.size) + bytes
 }
 
-fn write_opening(outline: [u8]) -> List<u8> {
-  claim result == opening(outline)
+fn write_opening(outline_bytes: [u8]?) -> List<u8> {
+  claim result == opening(outline_bytes)
 
-  if outline.is_empty() { return concat([magic, [netpbm_version]]) }
+  bytes = outline_bytes else return concat([magic, [netpbm_version]])
   var file = concat([magic, [png_version]])
-  leb128.put(edit file, u64(outline.size))
-  file.extend(outline)
+  leb128.put(edit file, u64(bytes.size))
+  file.extend(bytes)
   file
 }
 
-fn read_outline(bytes: [u8], edit at: Int) -> [u8] fails Problem {
+fn read_outline_bytes(file: [u8], edit at: Int) -> [u8]? fails Problem {
   proved require at == header_start
-  claim every written: List<u8> {
-    if succeeds and bytes.starts_with(opening(written)) {
+  claim every written: List<u8>? {
+    if succeeds and file.starts_with(opening(written)) {
       result == written and at == opening(written).size
     }
   }
 
-  if bytes.get(magic.size) != png_version { return [] }
-  size = read_field(bytes, edit at)
-  outline = bytes.slice(at, at + size) else fail :bad_header
-  if outline.is_empty() { fail :bad_header }
+  if file.get(magic.size) != png_version { return none }
+  size = read_field(file, edit at)
+  bytes = file.slice(at, at + size) else fail :bad_header
+  if bytes.is_empty() { fail :bad_header }
   at += size
-  outline
+  bytes
 }
 
 data Header { shape: Shape, color_count: ColorCount }

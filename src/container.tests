@@ -12,7 +12,7 @@ test "the layout, worked by hand" {
 }
 
 test "a PNG's outline comes first, in version 2" {
-  file = write(Contents { ..read(sample()), outline: [5, 6, 7] })
+  file = write(Contents { ..read(sample()), outline_bytes: some([5, 6, 7]) })
   expect file == with_checksum(concat(["FCP", [2, 3, 5, 6, 7], sample()[4..sample().size - 4]]))
 }
 
@@ -23,7 +23,9 @@ test "an outline that's empty or runs past the end is refused" {
 
 test "what was written reads back" (any_shape: Shape, first: u8, more: List<u8>, body: List<u8>) {
   colors = concat([[first], more]).map(byte => u64(byte) << (8 * any_shape.color_size() - 8))
-  contents = Contents { shape: any_shape, colors, body, outline: more.repeat(each(0, 1, 200)) }
+  repeated = more.repeat(each(0, 1, 200))
+  outline_bytes: [u8]? = if repeated.is_empty() { none } else { repeated }
+  contents = Contents { shape: any_shape, colors, body, outline_bytes }
   file = write(contents)
   expect read(file) == contents
 }

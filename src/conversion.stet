@@ -16,47 +16,45 @@ pub table Problem | message: Str {
 }
 
 // The pixels to write, and what goes around them if it's to be a PNG.
-pub data Output { pixels: Contents, png: Outline? }
+pub data Output { pixels: Contents, outline: Outline? }
 
 // With no format, it's the one that was packed.
 pub fn convert(take contents: Contents, format: Format?) -> Output fails Problem {
   claim never panics
   claim terminates
   claim if succeeds {
-    (result.png is not none) == (format == :png or (format is none and contents.outline.size > 0))
+    (result.outline is not none)
+      == (format == :png or (format is none and contents.outline_bytes is not none))
   }
 
   // For a PNG, no sample is scaled or cut.
-  claim if succeeds and result.png is some(png) {
-    result.pixels == contents and png.header.suits(contents.shape) and has_no_excess(contents)
+  claim if succeeds and result.outline is some(outline) {
+    result.pixels == contents and outline.header.suits(contents.shape) and has_no_excess(contents)
   }
 
   // A Netpbm picture is only refused if a PNG can't hold it.
-  claim if contents.outline.is_empty() {
+  claim if contents.outline_bytes is none {
     succeeds == (format != :png or (has_png_maximum(contents.shape) and has_no_excess(contents)))
   }
 
   // For Netpbm, only a PNG's palette changes, and each of its colors as it should.
-  claim if succeeds and result.png is none {
-    if contents.outline.is_empty() {
-      result.pixels == contents
-    } else {
-      outline.read(contents.outline, contents.shape) returns png
-        and are_converted(result.pixels, contents, png)
+  claim if succeeds and result.outline is none {
+    match contents.outline_bytes {
+      none => result.pixels == contents
+      some(bytes) => Outline.read(bytes, contents.shape) returns outline
+        and are_converted(result.pixels, contents, outline)
     }
   }
 
-  if contents.outline.is_empty() {
-    png: Outline? = if format == :png { Outline { header: png_header(contents) } } else { none }
-    return Output { pixels: contents, png }
+  match (packed_outline(contents), format) {
+    (none, none | some(:netpbm)) => Output { pixels: contents, outline: none }
+    (none, some(:png)) => Output { outline: new_outline(contents), pixels: contents }
+    (some(outline), none | some(:png)) => Output { pixels: contents, outline }
+    (some(outline), some(:netpbm)) => Output {
+      pixels: netpbm_pixels(contents, outline),
+      outline: none,
+    }
   }
-
-  png = outline.read(contents.outline, contents.shape) catch _ { fail :bad_outline }
-  if not png.allows(contents.colors) { fail :bad_outline }
-  if format != :netpbm { return Output { pixels: contents, png } }
-
-  colors = contents.colors.map(color => netpbm_color(color, png))
-  Output { pixels: Contents { shape: netpbm_shape(png), colors, body: contents.body }, png: none }
 }
 
 spec fn has_png_maximum(shape: Shape) -> Bool {
@@ -79,30 +77,30 @@ spec fn has_no_excess(contents: Contents) -> Bool {
     or every color in contents.colors { color <= contents.shape.max_sample }
 }
 
-spec fn are_converted(netpbm: Contents, packed: Contents, png: Outline) -> Bool {
+spec fn are_converted(netpbm: Contents, packed: Contents, outline: Outline) -> Bool {
   (from, to) = (packed.shape, netpbm.shape)
-  is_indexed = png.header.color_type is :indexed
+  is_indexed = outline.header.color_type is :indexed
   (to.width, to.height) == (from.width, from.height)
     and to.max_sample == (if is_indexed { 255 } else { from.max_sample })
     and to.form.channels
-      == (if is_indexed { 3 } else { from.form.channels }) + Int(png.transparency is not none)
+      == (if is_indexed { 3 } else { from.form.channels }) + Int(outline.transparency is not none)
     and netpbm.body == packed.body
     and netpbm.colors.size == packed.colors.size
-    and every i, color in packed.colors { is_converted(netpbm.colors[i], to, color, png) }
+    and every i, color in packed.colors { is_converted(netpbm.colors[i], to, color, outline) }
 }
 
-spec fn is_converted(converted: Color, to: Shape, color: Color, png: Outline) -> Bool {
-  from = png.header.shape()
-  has_samples = if png.header.color_type is :indexed {
+spec fn is_converted(converted: Color, to: Shape, color: Color, outline: Outline) -> Bool {
+  from = outline.header.shape()
+  has_samples = if outline.header.color_type is :indexed {
     every c in 0..3 {
-      png.palette.get(3 * Int(color) + c) is some(byte) and sample(converted, to, c) == byte
+      outline.palette.get(3 * Int(color) + c) is some(byte) and sample(converted, to, c) == byte
     }
   } else {
     every c in 0..from.form.channels { sample(converted, to, c) == sample(color, from, c) }
   }
 
   alpha = sample(converted, to, to.form.channels - 1)
-  has_alpha = match png.transparency {
+  has_alpha = match outline.transparency {
     none => true
     some(:key(key)) => alpha == if color == key { 0 } else { to.max_sample }
     some(:alphas(alphas)) => alpha == if color < alphas.size { alphas[color] } else { 255 }
@@ -111,39 +109,61 @@ spec fn is_converted(converted: Color, to: Shape, color: Color, png: Outline) ->
   not is_pixel(color, from) or (has_samples and has_alpha)
 }
 
-fn png_header(contents: Contents) -> Header fails Problem {
-  header = Header.of(contents.shape, is_indexed: false) else fail :no_such_depth
-  if not header.can_hold(contents.colors) { fail :above_maximum }
-  header
+// It's none unless a PNG was packed.
+fn packed_outline(contents: Contents) -> Outline? fails Problem {
+  bytes = try contents.outline_bytes
+  outline = Outline.read(bytes, contents.shape) catch _ { fail :bad_outline }
+  if not outline.allows(contents.colors) { fail :bad_outline }
+  outline
 }
 
-fn netpbm_shape(png: Outline) -> Shape {
-  form: Form = match (png.header.color_type, png.transparency) {
+// The outline that makes a PNG of a Netpbm picture.
+fn new_outline(contents: Contents) -> Outline fails Problem {
+  header = Header.of(contents.shape, is_indexed: false) else fail :no_such_depth
+  if not header.can_hold(contents.colors) { fail :above_maximum }
+  Outline { header }
+}
+
+fn netpbm_pixels(contents: Contents, outline: Outline) -> Contents {
+  from contents
+  proved require outline.is_sound(), outline.allows(contents.colors)
+
+  colors = contents.colors.map(color => netpbm_color(color, outline))
+  Contents { shape: netpbm_shape(outline), colors, body: contents.body }
+}
+
+fn netpbm_shape(outline: Outline) -> Shape {
+  form: Form = match (outline.header.color_type, outline.transparency) {
     (:gray, none) => :pgm
     (:gray, _) | (:gray_alpha, _) => :gray_alpha
     (:rgb | :indexed, none) => :ppm
     (:rgb | :indexed | :rgb_alpha, _) => :rgb_alpha
   }
 
-  max_sample = if png.header.color_type is :indexed { 255 } else { png.header.depth.max_sample }
-  Shape { ..png.header.shape(), form, max_sample }
-}
-
-fn netpbm_color(color: Color, png: Outline) -> Color {
-  proved require png.is_sound(),
-    png.header.color_type is not :indexed or color < png.palette.size / 3
-  claim never panics
-  claim is_converted(result, netpbm_shape(png), color, png)
-
-  (opaque, size) = if png.header.color_type is :indexed {
-    (palette.color_at(png.palette, Size(color), 3), 3)
+  max_sample = if outline.header.color_type is :indexed {
+    255
   } else {
-    (color, png.header.shape().color_size())
+    outline.header.depth.max_sample
   }
 
-  alpha = match png.transparency {
+  Shape { ..outline.header.shape(), form, max_sample }
+}
+
+fn netpbm_color(color: Color, outline: Outline) -> Color {
+  proved require outline.is_sound(),
+    outline.header.color_type is not :indexed or color < outline.palette.size / 3
+  claim never panics
+  claim is_converted(result, netpbm_shape(outline), color, outline)
+
+  (opaque, size) = if outline.header.color_type is :indexed {
+    (palette.color_at(outline.palette, Size(color), 3), 3)
+  } else {
+    (color, outline.header.shape().color_size())
+  }
+
+  alpha = match outline.transparency {
     none => return opaque
-    some(:key(key)) => if color == key { 0 } else { png.header.depth.max_sample }
+    some(:key(key)) => if color == key { 0 } else { outline.header.depth.max_sample }
     some(:alphas(alphas)) => Int(alphas.get(Size(color)) else 255)
   }
 
@@ -152,11 +172,13 @@ fn netpbm_color(color: Color, png: Outline) -> Color {
 
 // `pack --strip` leaves out a tRNS that makes none of the picture's colors transparent. Those are
 // just the colors that are fully opaque with it, so no pixel loses its transparency.
-pub proof fn only_opaque_colors_can_do_without_trns(color: Color, png: Outline) {
-  require png.is_sound(), png.transparency is not none, is_pixel(color, png.header.shape())
-  require png.header.color_type is not :indexed or color < png.palette.size / 3
+pub proof fn only_opaque_colors_can_do_without_trns(color: Color, outline: Outline) {
+  require outline.is_sound(),
+    outline.transparency is not none,
+    is_pixel(color, outline.header.shape())
+  require outline.header.color_type is not :indexed or color < outline.palette.size / 3
 
-  spec to = netpbm_shape(png)
-  claim png.makes_transparent(color)
-    == (sample(netpbm_color(color, png), to, to.form.channels - 1) != to.max_sample)
+  spec to = netpbm_shape(outline)
+  claim outline.makes_transparent(color)
+    == (sample(netpbm_color(color, outline), to, to.form.channels - 1) != to.max_sample)
 }

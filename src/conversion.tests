@@ -15,8 +15,8 @@ fn as_netpbm(
 ) -> (Form, Int, List<u8>) {
   (shape, kept) = packed_png(color_type, depth, before)
   colors = raster.chunks(raster.size / 2).map(pixel => pixel.load_le64_padded())
-  output = convert(Contents { shape, colors, body: [], outline: kept }, :netpbm)
-  expect output.png is none
+  output = convert(Contents { shape, colors, body: [], outline_bytes: kept }, :netpbm)
+  expect output.outline is none
 
   converted = output.pixels.shape
   painted =
@@ -57,18 +57,18 @@ test "an indexed picture gives its colors at maximum 255" {
 
 test "a PNG stays a PNG, with its indexes and chunks" {
   (shape, kept) = packed_png(:indexed, :bits2, [three_colors])
-  contents = Contents { shape, colors: [2, 0], body: [], outline: kept }
+  contents = Contents { shape, colors: [2, 0], body: [], outline_bytes: kept }
   output = convert(contents, each(none, some(Format.png)))
-  expect output.pixels == contents and output.png?.before == bytes_of([three_colors])
+  expect output.pixels == contents and output.outline?.before == bytes_of([three_colors])
 }
 
 test "a forged outline is refused, in any format" {
   format: Format? = each(none, some(Format.png), some(Format.netpbm))
   (shape, kept) = packed_png(:indexed, :bits2, [three_colors])
-  sound = Contents { shape, colors: [0], body: [], outline: kept }
+  sound = Contents { shape, colors: [0], body: [], outline_bytes: kept }
   for forged in [
     Contents { ..sound, colors: [3] },
-    Contents { ..sound, outline: kept[..kept.size - 1] },
+    Contents { ..sound, outline_bytes: kept[..kept.size - 1] },
     Contents { ..sound, shape: Shape { ..shape, form: :ppm } },
     Contents { ..sound, shape: Shape { ..shape, max_sample: 7 } },
   ] {

@@ -35,7 +35,7 @@ pub spec fn is_packing_of(contents: Contents, grid: Grid) -> Bool {
 }
 
 pub spec fn decodes_to<N: Unsigned>(contents: Contents, grid: Grid) -> Bool {
-  Contents { shape, colors, body, outline: _ } = contents
+  Contents { shape, colors, body, outline_bytes: _ } = contents
   last = reader_after<N>(shape.width, colors.size, body, shape.height)
   shape == grid.shape
     and colors == grid.colors
@@ -55,7 +55,7 @@ pub spec fn has_row<N: Unsigned>(body: [u8], grid: Grid, y: Int) -> Bool {
 pub spec fn is_row<N: Unsigned>(contents: Contents, y: Int, bytes: [u8]) -> Bool {
   opaque
 
-  Contents { shape, colors, body, outline: _ } = contents
+  Contents { shape, colors, body, outline_bytes: _ } = contents
   reader = reader_after<N>(shape.width, colors.size, body, y + 1) else return false
   bytes.size == shape.width * shape.color_size()
     and is_painting(bytes, reader.row(), colors, shape.color_size())
@@ -67,7 +67,7 @@ pub spec fn is_sound<N: Unsigned>(contents: Contents) -> Bool {
 }
 
 pub spec fn has_sound_row<N: Unsigned>(contents: Contents, y: Int) -> Bool {
-  Contents { shape, colors, body, outline: _ } = contents
+  Contents { shape, colors, body, outline_bytes: _ } = contents
   reader = reader_after<N>(shape.width, colors.size, body, y + 1) else return true
   reader.bytes_left(body) >= 0
     and (y + 1 < shape.height or reader.bytes_left(body) == 0)

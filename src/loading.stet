@@ -24,7 +24,7 @@ pub spec fn ends_with_pixels(file: [u8], grid: Grid) -> Bool {
 }
 
 // Only a PNG has an outline.
-pub data Picture { grid: Grid, outline: List<u8> = [] }
+pub data Picture { grid: Grid, outline_bytes: List<u8>? = none }
 
 // Reads standard input if there's no path. With `strip`, a PNG's outline leaves out its extras.
 pub fn load(path: Path?, large_size: Size = large_file_size, strip: Bool = false) -> Picture {
@@ -34,7 +34,7 @@ pub fn load(path: Path?, large_size: Size = large_file_size, strip: Bool = false
   claim every contents: List<u8> {
     every io.reader_or_stdin(_) returned input {
       if succeeds and io.holds(input.name, contents) and not contents.starts_with(signature) {
-        ends_with_pixels(contents, result.grid) and result.outline.is_empty()
+        ends_with_pixels(contents, result.grid) and result.outline_bytes is none
       }
     }
   }
@@ -73,7 +73,7 @@ fn load_png(edit reader: io.Reader, strip: Bool) -> Picture {
 
   if reader.fill(1) > 0 { fail png_problem.Problem.trailing_bytes }
   grid = gatherer.finish()
-  Picture { outline: decoder.finish(grid.colors, strip), grid }
+  Picture { outline_bytes: decoder.finish(grid.colors, strip), grid }
 }
 
 // Whether the gatherer lacks just the pixels that the decoder has yet to give.

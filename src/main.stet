@@ -54,8 +54,10 @@ Unpack is cli.Cli { format as "--format" }
 type Failure = bad_input(Text) | cannot_start(Text) | write_failed(Text)
 
 fn pack(input: cli.FileOrDash, output: cli.FileOrDash, strip: Bool) {
-  claim before packer.pack(grid, outline) {
-    any loading.load(_) returned loaded { loaded.grid == grid and loaded.outline == outline }
+  claim before packer.pack(grid, outline_bytes) {
+    any loading.load(_) returned loaded {
+      loaded.grid == grid and loaded.outline_bytes == outline_bytes
+    }
   }
 
   claim before io.save_or_print(_) { packer.pack returned _ }
@@ -70,7 +72,7 @@ fn pack(input: cli.FileOrDash, output: cli.FileOrDash, strip: Bool) {
     }
   }
 
-  packed = packer.pack(take picture.grid, picture.outline)
+  packed = packer.pack(take picture.grid, picture.outline_bytes)
   io.save_or_print(output.path(), add => add(packed)) catch e { fail Failure.write_failed("{e}") }
 }
 

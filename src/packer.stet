@@ -11,30 +11,42 @@ import ./workshop { Workshop }
 const step_size = 1 << 16
 
 // Only a PNG has an outline. The size of a step only affects the speed.
-pub fn pack(take grid: Grid, outline: [u8] = [], pixels_in_step: Size = step_size) -> List<u8> {
+pub fn pack(
+  take grid: Grid,
+  outline_bytes: [u8]? = none,
+  pixels_in_step: Size = step_size,
+) -> List<u8> {
   // The file unpacks to the picture. This is checked on every call, and the check is proved.
   claim is_packing_of(container.read(result), grid)
-  claim container.read(result).outline == outline
+  claim container.read(result).outline_bytes == outline_bytes
 
   frozen = Frozen.of(grid)
   match numbers.width_for(frozen.colors.size) {
-    :bits8 => checked_file(workshop.on_all_cores<u8>(frozen, pixels_in_step), frozen, outline)
-    :bits16 => checked_file(workshop.on_all_cores<u16>(frozen, pixels_in_step), frozen, outline)
-    :bits32 => checked_file(workshop.on_all_cores<u32>(frozen, pixels_in_step), frozen, outline)
+    :bits8 => checked_file(workshop.on_all_cores<u8>(frozen, pixels_in_step), frozen, outline_bytes)
+    :bits16 =>
+      checked_file(workshop.on_all_cores<u16>(frozen, pixels_in_step), frozen, outline_bytes)
+    :bits32 =>
+      checked_file(workshop.on_all_cores<u32>(frozen, pixels_in_step), frozen, outline_bytes)
   }
 }
 
 fn checked_file<N: Unsigned>(
   take done: Workshop<N>,
   grid: Frozen<Grid>,
-  outline: [u8],
+  outline_bytes: [u8]?,
 ) -> List<u8> {
   // The coder isn't proved, so each file is unpacked and compared before anyone can rely on it.
   claim decodes_to<N>(container.read(result), grid)
-  claim container.read(result).body == done.body(), container.read(result).outline == outline
+  claim container.read(result).body == done.body(),
+    container.read(result).outline_bytes == outline_bytes
 
-  file =
-    container.write(Contents { shape: grid.shape, colors: grid.colors, body: done.body(), outline })
+  file = container.write(Contents {
+    shape: grid.shape,
+    colors: grid.colors,
+    body: done.body(),
+    outline_bytes,
+  })
+
   reader = done.into_proofreader() else Proofreader.new<N>(grid)
   if not reader.approves(file, grid) { panic("a bug: the packed picture doesn't unpack exactly") }
   file
@@ -59,5 +71,5 @@ fn pack_in_any_order_as<N: Unsigned>(
   // The file has the plan's body, in which a region is wide only if its own trial cost was lower.
   claim Plan.of<N>(grid, pixels_in_step).has_body<N>(grid, container.read(result).body)
 
-  checked_file(workshop.in_any_order<N>(grid, pixels_in_step, choices), grid, [])
+  checked_file(workshop.in_any_order<N>(grid, pixels_in_step, choices), grid, none)
 }

@@ -27,11 +27,11 @@ type Part = bytes([u8]) | rows
 
 // Goes through the file's parts in order.
 fn each_part<E>(output: Output, visit: fn(Part) fails E) fails E {
-  if output.png is some(png) {
-    visit(:bytes(writer.start(png.header)))
-    visit(:bytes(png.before))
+  if output.outline is some(outline) {
+    visit(:bytes(writer.start(outline.header)))
+    visit(:bytes(outline.before))
     visit(:rows)
-    visit(:bytes(png.after))
+    visit(:bytes(outline.after))
     visit(:bytes(writer.end()))
   } else {
     visit(:bytes(netpbm.header(output.pixels.shape)))
@@ -43,7 +43,7 @@ fn each_part<E>(output: Output, visit: fn(Part) fails E) fails E {
 type RowPrinter { png_writer: Writer? }
 
 fn RowPrinter.new(output: Output) -> RowPrinter {
-  RowPrinter { png_writer: output.png.map(png => Writer.new(png.header)) }
+  RowPrinter { png_writer: output.outline.map(outline => Writer.new(outline.header)) }
 }
 
 inline fn RowPrinter.print<E>(edit self, row: [u8], add: fn([u8]) fails E) fails E {

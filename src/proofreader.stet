@@ -39,7 +39,7 @@ pub fn Proofreader.check_rows(edit self, new_bytes: [u8], rows: Size) {
 pub fn Proofreader.approves(take self, file: [u8], grid: Grid) -> Bool {
   claim if result { decodes_to<N>(container.read(file), grid) }
 
-  Contents { shape, colors, body, outline: _ } = container.read(file) catch _ { return false }
+  Contents { shape, colors, body, outline_bytes: _ } = container.read(file) catch _ { return false }
   var progress = take @progress
   not @has_found_fault
     and @grid.value == grid

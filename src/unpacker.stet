@@ -114,7 +114,7 @@ type Batch<N: Unsigned> {
 }
 
 spec fn is_reading<N: Unsigned>(reader: Reader<N>, contents: Contents) -> Bool {
-  Contents { shape, colors, body, outline: _ } = contents
+  Contents { shape, colors, body, outline_bytes: _ } = contents
   reader_after<N>(shape.width, colors.size, body, reader.rows_read) == reader
     and reader.width() == shape.width
 }
@@ -123,7 +123,7 @@ spec fn is_reading<N: Unsigned>(reader: Reader<N>, contents: Contents) -> Bool {
 spec fn Batch.is_from(self, contents: Contents) -> Bool {
   opaque
 
-  Contents { shape, colors, body, outline: _ } = contents
+  Contents { shape, colors, body, outline_bytes: _ } = contents
   @numbers.size == @row_count * shape.width
     and @first_row + @row_count <= shape.height
     and every i in 0..@row_count {

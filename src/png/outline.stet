@@ -1,4 +1,4 @@
-// What a packed file keeps of a PNG besides its shape and its pixels:
+// An outline is what a packed file keeps of a PNG besides its shape and its pixels. Its bytes are:
 //
 //   1 byte  1 if it's indexed, and otherwise 0
 //   chunks  the kept ones, just as they were, with an empty IDAT in the place of the pixel data
@@ -35,7 +35,7 @@ pub fn start(header: Header) -> List<u8> { [u8(Int(header.color_type is :indexed
 
 pub fn mark_pixels(edit bytes: List<u8>) { chunks.put("IDAT", [], edit bytes) }
 
-pub fn read(bytes: [u8], shape: Shape) -> Outline fails Problem {
+pub fn Outline.read(bytes: [u8], shape: Shape) -> Outline fails Problem {
   claim never panics
   claim if succeeds { result.is_sound() and result.header.suits(shape) }
 

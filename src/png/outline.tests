@@ -9,7 +9,7 @@ fn clear(data: [u8]) -> Chunk { Chunk { name: "tRNS", data } }
 
 fn check(color_type: ColorType, depth: Depth, kept: [Chunk], pixel: Color = 0) -> Bool {
   header = Header { width: 1, height: 1, color_type, depth }
-  read(start(header) + bytes_of(kept), header.shape()).allows([0, pixel])
+  Outline.read(start(header) + bytes_of(kept), header.shape()).allows([0, pixel])
 }
 
 test "the chunks are found on each side of the pixel data" {
@@ -18,7 +18,7 @@ test "the chunks are found on each side of the pixel data" {
   var bytes = start(header) + bytes_of(before)
   mark_pixels(edit bytes)
   bytes.append(bytes_of(after))
-  expect read(bytes, header.shape()) == Outline {
+  expect Outline.read(bytes, header.shape()) == Outline {
     header,
     before: bytes_of(before),
     after: bytes_of(after),
@@ -76,8 +76,8 @@ test "a tRNS chunk has to fit the picture" {
 // The chunks that are left of these, in a picture with these colors.
 fn stripped(color_type: ColorType, depth: Depth, kept: [Chunk], used: [Color]) -> List<Chunk> {
   header = Header { width: 2, height: 1, color_type, depth }
-  bytes = read(start(header) + bytes_of(kept), header.shape()).stripped(used)
-  expect read(bytes, header.shape()).header == header
+  bytes = Outline.read(start(header) + bytes_of(kept), header.shape()).stripped(used)
+  expect Outline.read(bytes, header.shape()).header == header
   plain.chunks_of(concat([chunks.signature, bytes[1..]]))
 }
 

@@ -4,7 +4,7 @@ import /src/palette { Color }
 import /src/picture { Shape, Side }
 import ./chunks { Role, checksum_size, head_size, signature }
 import ./header { ColorType, Depth, Header }
-import ./outline
+import ./outline { Outline }
 import ./problem { Problem }
 import ./scanner { Pace, Scanner }
 
@@ -21,7 +21,7 @@ data Progress { role: Role, left: u32, checksum: u32 }
 
 pub type Reader {
   scanner: Scanner,
-  outline: List<u8>,
+  outline_bytes: List<u8>,
   chunk: Progress? = none,
   last_role: Role? = none,
 }
@@ -41,7 +41,7 @@ pub fn Reader.new(start: [u8], pace: Pace = Pace {}) -> Reader fails Problem {
   first = start[signature.size..]
   if chunks.read_head(first) != chunks.Head { size: header_size, name: "IHDR" } { fail :bad_header }
   (found, is_interlaced) = read_header(chunks.read_data(first))
-  Reader { scanner: Scanner.new(found, is_interlaced, pace), outline: outline.start(found) }
+  Reader { scanner: Scanner.new(found, is_interlaced, pace), outline_bytes: outline.start(found) }
 }
 
 fn read_header(data: [u8]) -> (Header, Bool) fails Problem {
@@ -73,7 +73,7 @@ pub fn Reader.step(edit self, bytes: [u8]) -> Size fails Problem {
 
   data = bytes.first_items(chunk.left)
   if data.is_empty() { fail :cut_short }
-  if chunk.role is :kept { @outline.extend(data) }
+  if chunk.role is :kept { @outline_bytes.extend(data) }
   if chunk.role is :pixels { @scanner.add(data) }
   @chunk = Progress {
     ..chunk,
@@ -88,9 +88,9 @@ fn Reader.start_chunk(edit self, bytes: [u8]) -> Size fails Problem {
   head = chunks.read_head(bytes)
   role = chunks.role_of(head.name)
   match role {
-    :kept => @outline.extend(bytes[..head_size])
+    :kept => @outline_bytes.extend(bytes[..head_size])
     // If other chunks split the pixel data, the outline is refused for having two marks.
-    :pixels => if @last_role != :pixels { outline.mark_pixels(edit @outline) }
+    :pixels => if @last_role != :pixels { outline.mark_pixels(edit @outline_bytes) }
     :end => if head.size > 0 { fail :bad_chunk }
     :dropped => {}
   }
@@ -101,9 +101,9 @@ fn Reader.start_chunk(edit self, bytes: [u8]) -> Size fails Problem {
 
 fn Reader.end_chunk(edit self, chunk: Progress, bytes: [u8]) -> Size fails Problem {
   if (bytes.be32(0) else fail :cut_short) != chunk.checksum { fail :bad_checksum }
-  if chunk.role is :kept { @outline.extend(bytes[..checksum_size]) }
+  if chunk.role is :kept { @outline_bytes.extend(bytes[..checksum_size]) }
   if chunk.role is :end {
-    _ = outline.read(@outline, @shape())
+    _ = Outline.read(@outline_bytes, @shape())
     @scanner.end_input()
   }
 
@@ -116,18 +116,19 @@ pub fn Reader.advance(edit self) -> Bool fails Problem { @scanner.advance() }
 
 pub fn Reader.span(self) -> [u8] { @scanner.span }
 
-// Returns the outline, given all the colors that the raster had. It's only stripped here, once
-// every chunk has been checked.
+// Returns the outline's bytes, given all the colors that the raster had. It's only stripped here,
+// once every chunk has been checked.
 pub fn Reader.finish(take self, colors: [Color], strip: Bool = false) -> List<u8> fails Problem {
   claim never panics
   claim terminates
 
   // Stripping has no say in what's refused, and without it the outline is whole.
-  claim succeeds == (outline.read(@outline, @shape()) returns png and png.allows(colors))
-  claim if succeeds and not strip { result == @outline }
+  claim succeeds
+    == (Outline.read(@outline_bytes, @shape()) returns outline and outline.allows(colors))
+  claim if succeeds and not strip { result == @outline_bytes }
 
-  png = outline.read(@outline, @shape())
-  if not png.allows(colors) { fail :bad_index }
-  if strip { return png.stripped(colors) }
-  take @outline
+  outline = Outline.read(@outline_bytes, @shape())
+  if not outline.allows(colors) { fail :bad_index }
+  if strip { return outline.stripped(colors) }
+  take @outline_bytes
 }
