@@ -17,7 +17,7 @@ pub fn put(name: Str, data: [u8], edit file: List<u8>) {
   file.put_be32(u32(data.size))
   file.extend(name)
   file.extend(data)
-  file.put_be32(crc.crc32(crc.crc32(0, name), data))
+  file.put_be32(checksum_of(name, data))
 }
 
 pub data Head { size: u32, name: [u8] }
@@ -32,15 +32,31 @@ pub fn read_head(bytes: [u8]) -> Head fails Problem {
   head
 }
 
-// Returns the data of the chunk that the bytes start with, if its checksum is right.
-pub fn read_data(bytes: [u8]) -> [u8] fails Problem {
-  claim if succeeds { head_size + result.size + checksum_size <= bytes.size }
+pub data Chunk { name: [u8], data: [u8], whole: [u8] }
 
-  end = head_size + Int(read_head(bytes).size)
-  checksum = bytes.be32(end) else fail :cut_short
-  if checksum != crc.crc32(0, bytes[4..end]) { fail :bad_checksum }
-  bytes[head_size..end]
+// The chunk that the bytes start with, if they have all of it. Nothing in it is checked.
+pub fn first_in(bytes: [u8]) -> Chunk? {
+  claim if result is some(chunk) { head_size + checksum_size <= chunk.whole.size <= bytes.size }
+
+  end = head_size + Int(try bytes.be32(0))
+  whole = try bytes.slice(0, end + checksum_size)
+  Chunk { name: whole[4..head_size], data: whole[head_size..end], whole }
 }
+
+// Reads the chunk that the bytes start with, if its head is possible and its checksum is right.
+pub fn read(bytes: [u8]) -> Chunk fails Problem {
+  claim if succeeds {
+    head_size + result.data.size + checksum_size == result.whole.size <= bytes.size
+  }
+
+  _ = read_head(bytes)
+  chunk = first_in(bytes) else fail :cut_short
+  checksum = chunk.whole.load_be32(head_size + chunk.data.size)
+  if checksum != checksum_of(chunk.name, chunk.data) { fail :bad_checksum }
+  chunk
+}
+
+fn checksum_of(name: [u8], data: [u8]) -> u32 { crc.crc32(crc.crc32(0, name), data) }
 
 // What becomes of a chunk that comes after the header.
 pub type Role = pixels | end | kept | dropped

@@ -19,7 +19,6 @@ pub data Outline {
   after: [u8] = [],
   palette: [u8] = [],
   transparency: Transparency? = none,
-  color_chunks: List<[u8]> = [],  // PLTE and tRNS, whole and in their order.
 }
 
 // Whether its parts suit its color type.
@@ -46,8 +45,8 @@ pub fn Outline.read(bytes: [u8], shape: Shape) -> Outline fails Problem {
   while not rest.is_empty() {
     invariant outline.is_sound(), outline.header.suits(shape)
 
-    (name, data) = (chunks.read_head(rest).name, chunks.read_data(rest))
-    next = rest[chunks.head_size + data.size + chunks.checksum_size..]
+    chunks.Chunk { name, data, whole } = chunks.read(rest)
+    next = rest[whole.size..]
     match name {
       "IDAT" | "PLTE" if is_after_pixels => fail :misplaced_chunk
       "tRNS" if is_after_pixels => fail :bad_transparency
@@ -60,7 +59,6 @@ pub fn Outline.read(bytes: [u8], shape: Shape) -> Outline fails Problem {
       else => if chunks.role_of(name) is not :kept { fail :misplaced_chunk }
     }
 
-    if name is "PLTE" | "tRNS" { outline.color_chunks.push(rest[..rest.size - next.size]) }
     rest = next
   }
 
@@ -88,9 +86,11 @@ pub fn Outline.makes_transparent(self, color: Color) -> Bool {
 // tRNS is ancillary too, but it stays if the pixels would change without it.
 pub fn Outline.stripped(self, colors: [Color]) -> List<u8> {
   needs_transparency = colors.any(color => @makes_transparent(color))
-  var bytes = start(@header)
-  for chunk in @color_chunks {
-    if needs_transparency or chunk.slice(4, chunks.head_size) == "PLTE" { bytes.extend(chunk) }
+  var bytes = start(@header), rest = @before
+  while chunks.first_in(rest) is some(chunk) {
+    is_needed = chunk.name == "PLTE" or (chunk.name == "tRNS" and needs_transparency)
+    if is_needed { bytes.extend(chunk.whole) }
+    rest = rest[chunk.whole.size..]
   }
 
   mark_pixels(edit bytes)

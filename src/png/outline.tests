@@ -24,7 +24,6 @@ test "the chunks are found on each side of the pixel data" {
     after: bytes_of(after),
     palette: colors(2).data,
     transparency: :alphas([9]),
-    color_chunks: [bytes_of([colors(2)]), bytes_of([clear([9])])],
   }
 }
 

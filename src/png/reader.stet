@@ -40,7 +40,7 @@ pub fn Reader.new(start: [u8], pace: Pace = Pace {}) -> Reader fails Problem {
   if start.size < start_size { fail :cut_short }
   first = start[signature.size..]
   if chunks.read_head(first) != chunks.Head { size: header_size, name: "IHDR" } { fail :bad_header }
-  (found, is_interlaced) = read_header(chunks.read_data(first))
+  (found, is_interlaced) = read_header(chunks.read(first).data)
   Reader { scanner: Scanner.new(found, is_interlaced, pace), outline_bytes: outline.start(found) }
 }
 
