@@ -1,4 +1,5 @@
 import random
+import ./format { window_size }
 import ./inflater { Inflater }
 
 fn compress_all(bytes: [u8], start: Size, likely_distance: Size, is_last: Bool) -> List<u8> {
