@@ -114,7 +114,7 @@ fn row_of(samples: [u8], bits: Int) -> List<u8> {
 pub fn compressed(bytes: [u8]) -> List<u8> {
   concat([
     deflater.header,
-    deflater.compress(bytes, 0, 0, true, Int.max_value()) else panic("it has no limit"),
+    deflater.compress(deflater.Stretch { bytes }) else panic("it has no limit"),
     format.adler32(1, bytes).be_bytes(),
   ])
 }

@@ -4,7 +4,7 @@
 // filters. So each band is compressed in several ways at once, and the shortest is kept.
 import parallel
 import /src/picture { ColorSize }
-import /src/zlib/deflater
+import /src/zlib/deflater { Stretch, no_limit }
 import /src/zlib/format { adler32, window_size }
 import ./chunks
 import ./filters { Filter }
@@ -99,7 +99,7 @@ fn Writer.best_trial(self, is_last: Bool) -> Trial {
   flat_size = max(@lines.size - line_size(@header), band_size) / flat_ratio
   var max_size = 2 * @last_band_size + flat_size
   loop {
-    decreases Size.largest() - max_size
+    decreases no_limit - max_size
 
     var trials = parallel.map(strategies, strategy => @trial(strategy, is_last, max_size))
     best = trials.find_min_by(trial => (trial is none, trial?.compressed.size else 0))
@@ -111,10 +111,10 @@ fn Writer.best_trial(self, is_last: Bool) -> Trial {
 
 fn Writer.trial(self, strategy: Strategy, is_last: Bool, max_size: Int) -> Trial? {
   claim never panics
-  claim match result {
-    some(trial) => trial.filtered.size >= @history.size
-    none => max_size < Size.largest()
-  }
+  claim if result is some(trial) { trial.filtered.size >= @history.size }
+
+  // This is why `best_trial` can't go on raising the limit forever.
+  claim if max_size >= no_limit { result is not none }
 
   (margin, size) = (@header.shape().color_size(), @header.size_of(@header.width))
   var filtered = copy @history
@@ -131,7 +131,8 @@ fn Writer.trial(self, strategy: Strategy, is_last: Bool, max_size: Int) -> Trial
     filters.apply(filter, line, above, margin, edit out[1..])
   }
 
-  compressed = try deflater.compress(filtered, @history.size, 1 + size, is_last, max_size)
+  stretch = Stretch { bytes: filtered, start: @history.size, likely_distance: 1 + size, is_last }
+  compressed = try deflater.compress(stretch, max_size)
   Trial { filtered, compressed }
 }
 

@@ -2,16 +2,14 @@ import random
 import ./format { window_size }
 import ./inflater { Inflater }
 
-fn compress_all(bytes: [u8], start: Size, likely_distance: Size, is_last: Bool) -> List<u8> {
-  compress(bytes, start, likely_distance, is_last, Int.max_value()) else panic("it has no limit")
-}
+fn compress_all(stretch: Stretch) -> List<u8> { compress(stretch) else panic("it has no limit") }
 
 // Compresses the bytes in two stretches, and returns the size of the stream.
 fn expect_read_back(bytes: [u8], cut: Size, likely_distance: Size) -> Size {
   stream = concat([
     header,
-    compress_all(bytes[..cut], 0, likely_distance, false),
-    compress_all(bytes, cut, likely_distance, true),
+    compress_all(Stretch { bytes: bytes[..cut], likely_distance, is_last: false }),
+    compress_all(Stretch { bytes, start: cut, likely_distance }),
     format.adler32(1, bytes).be_bytes(),
   ])
 
@@ -54,7 +52,7 @@ test "it gives up just if the result is too large" {
   // Noise is all literals, and a grain of a few values is nearly all matches.
   values = each(256, 4)
   bytes = noise(each(0, 100, 3 * tokens_in_block)).map(byte => u8(Int(byte) % values))
-  whole = compress_all(bytes, 0, 0, true)
-  expect compress(bytes, 0, 0, true, whole.size) == whole
-  expect compress(bytes, 0, 0, true, each(0, whole.size / 2, whole.size - 1)) is none
+  whole = compress_all(Stretch { bytes })
+  expect compress(Stretch { bytes }, whole.size) == whole
+  expect compress(Stretch { bytes }, each(0, whole.size / 2, whole.size - 1)) is none
 }

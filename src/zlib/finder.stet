@@ -2,11 +2,13 @@
 import ./format { window_size }
 
 // A shorter match isn't worth using, and DEFLATE has no code for a longer one.
-pub const min_length = 4
+const min_length = 4
 const max_length = 258
 
 pub data Match { length: Size = 0, distance: Size = 0 }
   where length <= max_length, distance <= window_size, length > 0 or distance == 0
+
+pub inline fn Match.is_worth_using(self) -> Bool { @length >= min_length }
 
 // With few colors, thousands of places begin with the same few bytes. So places are chained by keys
 // of three sizes.
