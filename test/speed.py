@@ -2,7 +2,7 @@
 """Checks that $PROGRAM writes a PNG in at most twice the time of the two usual steps: unpacking to
 Netpbm, and compressing the rows with zlib's defaults on one core.
 
-Other scripts share the cores with this one, so it measures processor time. A PNG's three trials run
+Other scripts share the cores with this one, so it measures processor time. A PNG's three attempts run
 side by side, which allows three times as much of that. With --full, which slow/speed.sh gives, the
 pictures are larger and it goes by the clock.
 """
@@ -93,7 +93,7 @@ side = 8192 if IS_FULL else SIDE
 check("four greens", [b"".join(rng.choices(GREENS, k=side)) for _ in range(side)], 4)
 check("dither", dither(2048 if IS_FULL else SIDE), 4)
 
-# Every kind of texture, from flat to noise. The slow one may be a trial that isn't kept, as in the
+# Every kind of texture, from flat to noise. The slow one may be an attempt that isn't kept, as in the
 # last, where only filtered rows repeat within zlib's reach.
 for size in [1, 3, 4, 8]:
     height = 4 * SIDE // size

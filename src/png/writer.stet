@@ -71,7 +71,7 @@ fn Writer.end_band(edit self, is_last: Bool) -> List<u8> {
   claim never panics
   claim terminates
 
-  best = @best_trial(is_last)
+  best = @best_attempt(is_last)
   @last_band_size = best.compressed.size
 
   var data = if @history.is_empty() { deflater.header.list() } else { [] }
@@ -86,12 +86,13 @@ fn Writer.end_band(edit self, is_last: Bool) -> List<u8> {
   file
 }
 
-// The filtered bytes begin with the history.
-data Trial { filtered: List<u8>, compressed: List<u8> }
+// A band, as one strategy compresses it. The filtered bytes begin with the history.
+data Attempt { filtered: List<u8>, compressed: List<u8> }
 
-// A trial takes time as its result grows, and a bad one's can be many times the best one's. So they
-// all give up at a size that's guessed from the last band, and start again if that was too small.
-fn Writer.best_trial(self, is_last: Bool) -> Trial {
+// An attempt takes time as its result grows, and a bad one's can be many times the best one's. So
+// they all give up at a size that's guessed from the last band, and start again if that was too
+// small.
+fn Writer.best_attempt(self, is_last: Bool) -> Attempt {
   claim never panics
   claim terminates
   claim result.filtered.size >= @history.size
@@ -101,19 +102,19 @@ fn Writer.best_trial(self, is_last: Bool) -> Trial {
   loop {
     decreases no_limit - max_size
 
-    var trials = parallel.map(strategies, strategy => @trial(strategy, is_last, max_size))
-    best = trials.find_min_by(trial => (trial is none, trial?.compressed.size else 0))
+    var attempts = parallel.map(strategies, strategy => @attempt(strategy, is_last, max_size))
+    best = attempts.find_min_by(attempt => (attempt is none, attempt?.compressed.size else 0))
       else panic("there are strategies")
-    if trials.swap_remove(best) is some(trial) { return trial }
+    if attempts.swap_remove(best) is some(attempt) { return attempt }
     max_size *= 4
   }
 }
 
-fn Writer.trial(self, strategy: Strategy, is_last: Bool, max_size: Int) -> Trial? {
+fn Writer.attempt(self, strategy: Strategy, is_last: Bool, max_size: Int) -> Attempt? {
   claim never panics
-  claim if result is some(trial) { trial.filtered.size >= @history.size }
+  claim if result is some(attempt) { attempt.filtered.size >= @history.size }
 
-  // This is why `best_trial` can't go on raising the limit forever.
+  // This is why `best_attempt` can't go on raising the limit forever.
   claim if max_size >= no_limit { result is not none }
 
   (margin, size) = (@header.shape().color_size(), @header.size_of(@header.width))
@@ -133,7 +134,7 @@ fn Writer.trial(self, strategy: Strategy, is_last: Bool, max_size: Int) -> Trial
 
   stretch = Stretch { bytes: filtered, start: @history.size, likely_distance: 1 + size, is_last }
   compressed = try deflater.compress(stretch, max_size)
-  Trial { filtered, compressed }
+  Attempt { filtered, compressed }
 }
 
 // As PNG's standard suggests, the best filter is taken to be the one that leaves the least.

@@ -34,7 +34,7 @@ test "a smooth picture is filtered, and scattered tiles aren't" {
   expect written(header, tiles, band_size).size < 2500
 }
 
-test "a band that's far larger than the last comes back, by its best trial" {
+test "a band that's far larger than the last comes back, by its best attempt" {
   header = Header { width: 40_000, height: 9, color_type: :gray, depth: :bits8 }
   var rng = random.new(1)
   noise = List.filled_by(header.width, _ => u8(rng.below(256)))
