@@ -3,9 +3,12 @@
 // The packed format's limit on a width or a height. It bounds the memory that a row can ask for.
 pub const max_side = 1 << 24
 
+// In bytes, which is four samples of two.
+pub const max_color_size = 8
+
 pub type Side = Int where 1 <= it <= max_side
 pub type MaxSample = Int where 1 <= it <= 65535
-pub type ColorSize = Int where 1 <= it <= 8
+pub type ColorSize = Int where 1 <= it <= max_color_size
 type Channels = Int where 1 <= it <= 4
 
 // The kinds of Netpbm file. A packed file stores a form's position here, so add new ones last.

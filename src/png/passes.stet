@@ -1,9 +1,11 @@
 // Reads one pass of a PNG's pixel data. An interlaced picture has seven, and any other has one.
 //
 // A row can take 128 MB, so a pass holds just one, and replaces it a span of columns at a time.
+import /src/picture { max_color_size }
 import /src/zlib/inflater { Inflater }
 import ./filters { Filter }
 import ./header { Columns, Header }
+import ./inflating
 import ./problem { Problem }
 import ./samples
 
@@ -39,9 +41,10 @@ pub type Pass {
   pub readonly header: Header,
   line: List<u8>,  // The start of this row, and the rest of the one above.
   filter: Filter = :plain,
-  // The latest span and the one above it, each after a margin.
-  span: List<u8> = List.filled(8, u8(0)),
-  above: List<u8> = List.filled(8, u8(0)),
+  // The latest span and the one above it, each after a margin of one pixel. They start with enough
+  // for any picture's.
+  span: List<u8> = List.filled(max_color_size, u8(0)),
+  above: List<u8> = List.filled(max_color_size, u8(0)),
 }
   claim @line.size == @header.size_of(@pattern.columns_before(@header.width))
   claim min(@span.size, @above.size) >= @header.shape().color_size()
@@ -54,22 +57,17 @@ pub fn Pass.new(header: Header, pattern: Pattern, take inflater: Inflater) -> Pa
 
 // Sets `pixels` to a row's next columns, unless the input doesn't have them yet. Columns are
 // counted within the pass.
-pub fn Pass.read(
-  edit self,
-  input: [u8],
-  first: Columns,
-  count: Columns,
-  edit pixels: List<u8>,
-) -> Bool fails Problem {
+pub fn Pass.read(edit self, input: [u8], first: Columns, count: Columns, edit pixels: [u8]) -> Bool
+    fails Problem {
   proved require first % 8 == 0, count >= 1, first + count <= @pattern.columns_before(@header.width)
+  proved require pixels.size == count * @header.shape().color_size()
   claim never panics
   claim terminates
-  claim if succeeds and result { pixels.size == count * @header.shape().color_size() }
   claim if succeeds and not result { pixels == old pixels }
 
   (at, size) = (@header.size_of(first), @header.size_of(count))
   filter_size = Int(at == 0)
-  if not fill(edit @inflater, input, u32(filter_size + size)) { return false }
+  if not inflating.fill(edit @inflater, input, u32(filter_size + size)) { return false }
 
   margin = @header.shape().color_size()
   if at == 0 {
@@ -87,22 +85,6 @@ pub fn Pass.read(
   filters.undo(@filter, filtered, @above, margin, edit @span)
   @inflater.skip(filter_size + size)
   @line[at..at + size].copy_from(@span[margin..])
-  resize(edit pixels, count * margin)
   samples.spread(@span[margin..], @header.depth, edit pixels)
   true
-}
-
-pub fn resize(edit bytes: List<u8>, size: Size) {
-  bytes.truncate(size)
-  bytes.grow_to(size, 0)
-}
-
-// Whether this many bytes are ready. If not, the inflater has ended or needs more input.
-pub fn fill(edit source: Inflater, input: [u8], wanted: u32) -> Bool fails Problem {
-  source.fill(input, wanted) catch problem {
-    fail match problem {
-      :broken => Problem.bad_compression
-      :bad_checksum => Problem.bad_data_checksum
-    }
-  }
 }

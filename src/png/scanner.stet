@@ -5,7 +5,8 @@
 import /src/picture { ColorSize }
 import /src/zlib/inflater { Inflater }
 import ./header { Columns, Header }
-import ./passes { Pass, Pattern, fill, resize }
+import ./inflating
+import ./passes { Pass, Pattern }
 import ./problem { Problem }
 
 // In a multiple of 64 columns, every pass has whole bytes.
@@ -55,7 +56,7 @@ pub fn Scanner.advance(edit self) -> Bool fails Problem {
   if @y < @header.height and @read_span() { return true }
   edit last = @passes[@passes.size - 1].inflater
   if @y == @header.height {
-    if fill(edit last, @input, 1) { fail :too_many_pixels }
+    if inflating.fill(edit last, @input, 1) { fail :too_many_pixels }
     if last.has_ended() and not last.has_read_all(@input) { fail :bad_compression }
   }
 
@@ -87,13 +88,22 @@ fn Scanner.read_span(edit self) -> Bool fails Problem {
     count = pattern.columns_before(end) - first
     if count == 0 or not pattern.has_row(@y) { continue }
 
-    edit pixels = if pattern.across == 1 { @span } else { @scattered }
-    if not pass.read(@input, first, count, edit pixels) { return false }
-    if pattern.across > 1 { scatter(@scattered, size, pattern, edit @span) }
+    if pattern.across == 1 {
+      if not pass.read(@input, first, count, edit @span) { return false }
+    } else {
+      resize(edit @scattered, count * size)
+      if not pass.read(@input, first, count, edit @scattered) { return false }
+      scatter(@scattered, size, pattern, edit @span)
+    }
   }
 
   if end < @header.width { @x = end } else { (@x, @y) = (0, @y + 1) }
   true
+}
+
+fn resize(edit bytes: List<u8>, size: Size) {
+  bytes.truncate(size)
+  bytes.grow_to(size, 0)
 }
 
 fn scatter(pixels: [u8], size: ColorSize, pattern: Pattern, edit span: [u8]) {
@@ -116,7 +126,7 @@ fn find_passes(header: Header, is_interlaced: Bool, input: [u8]) -> List<Pass> f
   for pattern in Pattern.all {
     if (pattern is :whole) == is_interlaced { continue }
     while left > 0 {
-      if not fill(edit scout, input, 1) {
+      if not inflating.fill(edit scout, input, 1) {
         fail if scout.has_ended() { Problem.too_few_pixels } else { Problem.short_data }
       }
 
