@@ -162,9 +162,6 @@ pub Decoder is Coder {
   inline fn bytes_unseen(self) -> Int { @input.size - @position }
 }
 
-// This is 0 once all the encoder's bits have been read, and negative if the input was too short.
-pub fn Decoder.bytes_left(self) -> Int { @input.size + lookahead - @position }
-
 // A decoder without its input, which is then free to grow.
 pub type Paused { interval: Interval, value: u32, pub readonly position: Int }
   where interval.low < interval.high, position >= 0

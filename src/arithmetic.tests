@@ -8,7 +8,7 @@ fn expect_round_trip(steps: [(Chance, Bool)]) {
   bytes = encoded(steps)
   var decoder = Decoder.new(bytes)
   for (chance, bit) in steps { expect decoder.code(chance, not bit) == bit }
-  expect decoder.bytes_left() == 0
+  expect decoder.bytes_unseen() == -lookahead
 }
 
 test "decoding undoes encoding, and uses every byte" (steps: List<(Chance, Bool)>) {
@@ -40,7 +40,7 @@ test "a bit costs what its chance says" {
 test "a decoder notices that it has run out" {
   var decoder = Decoder.new([1, 2])
   for _ in 0..24 { _ = decoder.code(32768, false) }
-  expect decoder.bytes_left() < 0
+  expect decoder.bytes_unseen() < -lookahead
 }
 
 test "the running cost is the sum of each bit's logarithm" (chances: List<u8>) {

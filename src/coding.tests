@@ -6,16 +6,12 @@ import ./plain
 
 type FewColors = Int where 0 <= it < 4
 
-data Coding { costs: List<Cost>, body: List<u8> }
-
-fn encode(grid: Grid, is_wide: [Bool]) -> Coding {
-  Written { bytes, costs } = match numbers.width_for(grid.colors.size) {
+fn encode(grid: Grid, is_wide: [Bool]) -> Written {
+  match numbers.width_for(grid.colors.size) {
     :bits8 => written<u8>(grid, is_wide)
     :bits16 => written<u16>(grid, is_wide)
     :bits32 => written<u32>(grid, is_wide)
   }
-
-  Coding { costs, body: bytes }
 }
 
 fn written<N: Unsigned>(grid: Grid, is_wide: [Bool]) -> Written {
@@ -24,16 +20,17 @@ fn written<N: Unsigned>(grid: Grid, is_wide: [Bool]) -> Written {
 }
 
 fn expect_plain_coding(grid: Grid, is_wide: [Bool]) {
-  Coding { costs, body } = encode(grid, is_wide)
-  expect plain.encode(grid, is_wide) == plain.Coding { costs: costs.map(cost => Int(cost)), body }
+  Written { bytes, costs } = encode(grid, is_wide)
+  expect plain.encode(grid, is_wide)
+    == plain.Encoded { costs: costs.map(cost => Int(cost)), body: bytes }
 }
 
 fn size_of(grid: Grid, is_wide: Bool = false) -> Size {
-  encode(grid, List.filled(regions.count_in(grid), is_wide)).body.size
+  encode(grid, List.filled(regions.count_in(grid), is_wide)).bytes.size
 }
 
 fn expect_round_trip(grid: Grid, is_wide: [Bool]) {
-  body = encode(grid, is_wide).body
+  body = encode(grid, is_wide).bytes
   expected = numbers_of(grid)
   var reader = Reader.new<u8>(grid.shape.width, grid.colors.size)
   for y in 0..grid.shape.height {
@@ -81,10 +78,10 @@ test "the wide neighborhood suits a dithered gradient" {
 test "a region is charged for its own pixels, and the costs add up to the body's size" {
   // Only the last of six regions has anything in it, and that is out of sight of the one before.
   grid = drawn(48, 32, (x, y) => if x >= 33 and y >= 16 { (x * x * y + y * y) % 13 } else { 0 })
-  Coding { costs, body, .. } = encode(grid, [false; 6])
+  Written { bytes, costs } = encode(grid, [false; 6])
   cost_of_byte = 8 * arithmetic.cost_of_bit
   expect costs[..5].all(cost => 0 <= cost < cost_of_byte)
-  expect (costs.sum() / cost_of_byte - body.size).abs() <= 2
+  expect (costs.sum() / cost_of_byte - bytes.size).abs() <= 2
 }
 
 test "a pixel that breaks a long streak comes back" {

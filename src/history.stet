@@ -45,7 +45,8 @@ pub type Stance = Int where 0 <= it < stance_count
 type FirstStance = u8 where it <= 3 * perfect
 
 // What a record comes to, so that the hot loop only has to look it up. `after` has the next
-// record if the latest color is wrong, and if it's right.
+// record if the latest color is wrong, and if it's right. The padding makes it four bytes, so that
+// finding one in the table takes a shift and not a multiplication.
 data Reading { after: [Record; 2], first_stance: FirstStance, padding: u8 = 0 }
 
 const readings: [Reading; max_record + 1] = all_readings()

@@ -69,9 +69,9 @@ pub fn best_body(grid: compact.Grid) -> List<u8> {
   if mixed.body.size < all_narrow.body.size { mixed.body } else { all_narrow.body }
 }
 
-pub data Coding { costs: List<Int>, body: List<u8> }
+pub data Encoded { costs: List<Int>, body: List<u8> }
 
-pub fn encode(given: compact.Grid, is_wide: [Bool]) -> Coding {
+pub fn encode(given: compact.Grid, is_wide: [Bool]) -> Encoded {
   grid = spelled_out(given)
   var plain = Plain {}, costs = List.filled(is_wide.size, 0)
   columns = (grid.width + 15) / 16
@@ -91,7 +91,7 @@ pub fn encode(given: compact.Grid, is_wide: [Bool]) -> Coding {
     }
   }
 
-  Coding { costs, body: plain.output + [u8(plain.high >> 24)] }
+  Encoded { costs, body: plain.output + [u8(plain.high >> 24)] }
 }
 
 // In 256ths of a bit, going by the top 9 bits of the interval's length.

@@ -76,7 +76,7 @@ def patchwork(side):
 check("a chart of 4096x4096", chart(4096), 3_000)
 
 # Only the built program runs its jobs on real threads, where no proof follows them. Several runs at
-# once vary their order. The checksum is that of the file from before the tuning, which had no jobs.
+# once vary their order. The checksum comes from an earlier build, which did all its work in order.
 picture = patchwork(1000)
 packed = check("a patchwork", picture, 20_000)
 assert packed[-4:].hex() == "1aca3f8c", packed[-4:].hex()

@@ -106,7 +106,10 @@ def rows_in(header, lines):
 
 
 def as_netpbm(header, pixels, palette, clear):
-    """The ticket's rules. `clear` is the tRNS color, or a palette's alphas, or None."""
+    """Converts as NOTES.md says under "Choosing a format".
+
+    `clear` is the tRNS color, or a palette's alphas, or None.
+    """
     flat, top = [pixel for row in pixels for pixel in row], (1 << header.depth) - 1
     if header.color_type == 3:
         alphas = [()] * 256 if clear is None else [(alpha,) for alpha in clear + (255,) * 256]

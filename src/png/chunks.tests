@@ -13,7 +13,7 @@ test "a wrong checksum, name or size is refused" {
   expect read_head(concat([[0x80, 0, 0, 0], "tEXt"])) fails :bad_chunk
 }
 
-test "chunks that are safe to copy are kept, and so are just the ticket's others" {
+test "chunks that are safe to copy are kept, and of the others just those that still hold" {
   listed = "PLTE tRNS gAMA cHRM sRGB iCCP cICP mDCV cLLI sBIT bKGD hIST sPLT tIME sCAL pCAL sTER"
   for name in "{listed} tEXt zTXt iTXt pHYs eXIf prVt abcd gama".words() {
     expect role_of(name) == :kept
