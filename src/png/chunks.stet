@@ -17,7 +17,7 @@ pub fn put(name: Str, data: [u8], edit file: List<u8>) {
   file.put_be32(u32(data.size))
   file.extend(name)
   file.extend(data)
-  file.put_be32(checksum_of(name, data))
+  file.put_be32(crc.crc32(crc.crc32(0, name), data))
 }
 
 pub data Head { size: u32, name: [u8] }
@@ -51,12 +51,10 @@ pub fn read(bytes: [u8]) -> Chunk fails Problem {
 
   _ = read_head(bytes)
   chunk = first_in(bytes) else fail :cut_short
-  checksum = chunk.whole.load_be32(head_size + chunk.data.size)
-  if checksum != checksum_of(chunk.name, chunk.data) { fail :bad_checksum }
+  end = head_size + chunk.data.size
+  if bytes.load_be32(end) != crc.crc32(0, bytes[4..end]) { fail :bad_checksum }
   chunk
 }
-
-fn checksum_of(name: [u8], data: [u8]) -> u32 { crc.crc32(crc.crc32(0, name), data) }
 
 // What becomes of a chunk that comes after the header.
 pub type Role = pixels | end | kept | dropped
