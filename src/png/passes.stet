@@ -3,9 +3,9 @@
 // A row can take 128 MB, so a pass holds just one, and replaces it a span of columns at a time.
 import /src/picture { max_color_size }
 import /src/zlib/inflater { Inflater }
+import ./buffers { fill, resize }
 import ./filters { Filter }
 import ./header { Columns, Header }
-import ./inflating
 import ./problem { Problem }
 import ./samples
 
@@ -57,17 +57,22 @@ pub fn Pass.new(header: Header, pattern: Pattern, take inflater: Inflater) -> Pa
 
 // Sets `pixels` to a row's next columns, unless the input doesn't have them yet. Columns are
 // counted within the pass.
-pub fn Pass.read(edit self, input: [u8], first: Columns, count: Columns, edit pixels: [u8]) -> Bool
-    fails Problem {
+pub fn Pass.read(
+  edit self,
+  input: [u8],
+  first: Columns,
+  count: Columns,
+  edit pixels: List<u8>,
+) -> Bool fails Problem {
   proved require first % 8 == 0, count >= 1, first + count <= @pattern.columns_before(@header.width)
-  proved require pixels.size == count * @header.shape().color_size()
   claim never panics
   claim terminates
+  claim if succeeds and result { pixels.size == count * @header.shape().color_size() }
   claim if succeeds and not result { pixels == old pixels }
 
   (at, size) = (@header.size_of(first), @header.size_of(count))
   filter_size = Int(at == 0)
-  if not inflating.fill(edit @inflater, input, u32(filter_size + size)) { return false }
+  if not fill(edit @inflater, input, u32(filter_size + size)) { return false }
 
   margin = @header.shape().color_size()
   if at == 0 {
@@ -85,6 +90,7 @@ pub fn Pass.read(edit self, input: [u8], first: Columns, count: Columns, edit pi
   filters.undo(@filter, filtered, @above, margin, edit @span)
   @inflater.skip(filter_size + size)
   @line[at..at + size].copy_from(@span[margin..])
+  resize(edit pixels, count * margin)
   samples.spread(@span[margin..], @header.depth, edit pixels)
   true
 }

@@ -4,8 +4,8 @@
 // compressed, until it's whole, and then each pass gets an inflater of its own.
 import /src/picture { ColorSize }
 import /src/zlib/inflater { Inflater }
+import ./buffers { fill, resize }
 import ./header { Columns, Header }
-import ./inflating
 import ./passes { Pass, Pattern }
 import ./problem { Problem }
 
@@ -56,7 +56,7 @@ pub fn Scanner.advance(edit self) -> Bool fails Problem {
   if @y < @header.height and @read_span() { return true }
   edit last = @passes[@passes.size - 1].inflater
   if @y == @header.height {
-    if inflating.fill(edit last, @input, 1) { fail :too_many_pixels }
+    if fill(edit last, @input, 1) { fail :too_many_pixels }
     if last.has_ended() and not last.has_read_all(@input) { fail :bad_compression }
   }
 
@@ -88,22 +88,13 @@ fn Scanner.read_span(edit self) -> Bool fails Problem {
     count = pattern.columns_before(end) - first
     if count == 0 or not pattern.has_row(@y) { continue }
 
-    if pattern.across == 1 {
-      if not pass.read(@input, first, count, edit @span) { return false }
-    } else {
-      resize(edit @scattered, count * size)
-      if not pass.read(@input, first, count, edit @scattered) { return false }
-      scatter(@scattered, size, pattern, edit @span)
-    }
+    edit pixels = if pattern.across == 1 { @span } else { @scattered }
+    if not pass.read(@input, first, count, edit pixels) { return false }
+    if pattern.across > 1 { scatter(@scattered, size, pattern, edit @span) }
   }
 
   if end < @header.width { @x = end } else { (@x, @y) = (0, @y + 1) }
   true
-}
-
-fn resize(edit bytes: List<u8>, size: Size) {
-  bytes.truncate(size)
-  bytes.grow_to(size, 0)
 }
 
 fn scatter(pixels: [u8], size: ColorSize, pattern: Pattern, edit span: [u8]) {
@@ -126,7 +117,7 @@ fn find_passes(header: Header, is_interlaced: Bool, input: [u8]) -> List<Pass> f
   for pattern in Pattern.all {
     if (pattern is :whole) == is_interlaced { continue }
     while left > 0 {
-      if not inflating.fill(edit scout, input, 1) {
+      if not fill(edit scout, input, 1) {
         fail if scout.has_ended() { Problem.too_few_pixels } else { Problem.short_data }
       }
 

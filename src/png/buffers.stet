@@ -1,6 +1,11 @@
-// Decompresses a PNG's pixel data, where a fault of the stream counts as one of the PNG.
+// The scanner and its passes both keep buffers of pixels, and draw on an inflater's.
 import /src/zlib/inflater { Inflater }
 import ./problem { Problem }
+
+pub fn resize(edit bytes: List<u8>, size: Size) {
+  bytes.truncate(size)
+  bytes.grow_to(size, 0)
+}
 
 // Whether this many bytes are ready. If not, the inflater has ended or needs more input.
 pub fn fill(edit source: Inflater, input: [u8], wanted: u32) -> Bool fails Problem {
