@@ -1,5 +1,5 @@
 import ./png/header { ColorType, Depth }
-import ./png/plain { Chunk, bytes_of }
+import ./png/plain { Chunk, bytes_of, clear }
 
 fn packed_png(color_type: ColorType, depth: Depth, before: [Chunk]) -> (Shape, List<u8>) {
   header = Header { width: 2, height: 1, color_type, depth }
@@ -23,8 +23,6 @@ fn as_netpbm(
     output.pixels.colors.flat_map(color => color.le_bytes()[..converted.color_size()].list())
   (converted.form, converted.max_sample, painted)
 }
-
-fn clear(data: [u8]) -> Chunk { Chunk { name: "tRNS", data } }
 
 const three_colors = Chunk { name: "PLTE", data: [1, 2, 3, 4, 5, 6, 7, 8, 9] }
 

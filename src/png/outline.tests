@@ -1,11 +1,9 @@
 import ./header { ColorType, Depth }
-import ./plain { Chunk, bytes_of }
+import ./plain { Chunk, bytes_of, clear }
 
 const pixels = Chunk { name: "IDAT" }
 
 fn colors(count: Int) -> Chunk { Chunk { name: "PLTE", data: List.filled(3 * count, u8(7)) } }
-
-fn clear(data: [u8]) -> Chunk { Chunk { name: "tRNS", data } }
 
 fn check(color_type: ColorType, depth: Depth, kept: [Chunk], pixel: Color = 0) -> Bool {
   header = Header { width: 1, height: 1, color_type, depth }

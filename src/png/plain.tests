@@ -4,10 +4,13 @@ import crc
 import random
 import /src/zlib/deflater
 import /src/zlib/format
-import /src/zlib/inflater { Inflater }
+import /src/zlib/streams { inflate_whole }
 import ./header { Header }
 
 pub data Chunk { name: Text, data: List<u8> = [] }
+
+// A chunk that makes some colors transparent.
+pub fn clear(data: [u8]) -> Chunk { Chunk { name: "tRNS", data } }
 
 pub fn bytes_of(chunks: [Chunk]) -> List<u8> {
   chunks.flat_map(chunk => {
@@ -47,13 +50,12 @@ fn guess(header: Header, filter: Int, row: [u8], above: [u8], at: Int) -> u8 {
 pub fn raster_in(file: [u8], header: Header) -> List<u8> {
   stream = chunks_of(file).filter(chunk => chunk.name == "IDAT").flat_map(chunk => chunk.data)
   size = 1 + (header.width * bits_in_pixel(header) + 7) / 8
-  var reader = Inflater.new(), raster = List<u8>(), above = List<u8>()
-  expect not reader.fill(stream, u32.max_value())
-  expect reader.has_ended() and reader.has_read_all(stream)
-  expect reader.ready().size == size * header.height
+  lines = inflate_whole(stream)
+  expect lines.size == size * header.height
 
+  var raster = List<u8>(), above = List<u8>()
   bits = header.depth.bits
-  for line in reader.ready().chunks(size) {
+  for line in lines.chunks(size) {
     var row = List<u8>()
     for at, byte in line[1..] { row.push(byte +% guess(header, line[0], row, above, at)) }
     raster.append(

@@ -1,4 +1,4 @@
-import ./inflater { Inflater }
+import ./streams { inflate_whole }
 
 // What the tokens stand for.
 fn spelled_out(tokens: [Token]) -> List<u8> {
@@ -19,10 +19,7 @@ fn expect_read_back(tokens: [Token]) {
   write(tokens, true, edit out)
   bytes = spelled_out(tokens)
   stream = concat([out.finish(), format.adler32(1, bytes).be_bytes()])
-
-  var reader = Inflater.new()
-  expect not reader.fill(stream, u32(bytes.size + 1))
-  expect reader.ready() == bytes and reader.has_ended() and reader.has_read_all(stream)
+  expect inflate_whole(stream) == bytes
 }
 
 test "any literals read back, with the fixed codes or their own" (bytes: List<u8>) {

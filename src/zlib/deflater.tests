@@ -1,6 +1,6 @@
 import random
 import ./format { window_size }
-import ./inflater { Inflater }
+import ./streams { inflate_whole }
 
 fn compress_all(stretch: Stretch) -> List<u8> { compress(stretch) else panic("it has no limit") }
 
@@ -13,9 +13,7 @@ fn expect_read_back(bytes: [u8], cut: Size, likely_distance: Size) -> Size {
     format.adler32(1, bytes).be_bytes(),
   ])
 
-  var reader = Inflater.new()
-  expect not reader.fill(stream, u32(bytes.size + 1))
-  expect reader.ready() == bytes and reader.has_ended() and reader.has_read_all(stream)
+  expect inflate_whole(stream) == bytes
   stream.size
 }
 
