@@ -14,6 +14,27 @@ fn packed_picture() -> List<u8> {
   packer.pack(drawings.grid_of(shape, picture[start..]))
 }
 
+const steps = "P7\nWIDTH 5\nHEIGHT 2\nDEPTH 1\nMAXVAL 3\nTUPLTYPE GRAYSCALE\nENDHDR\n"
+const step_samples: List<u8> = [1, 2, 3, 3, 1, 2, 1, 1, 3, 2]
+
+const sprite = Header { width: 3, height: 2, color_type: :indexed, depth: :bits4 }
+const indexes: List<u8> = [3, 0, 0, 3, 1, 0]
+
+// It's interlaced, and its palette has a repeated entry and an unused one.
+fn sprite_chunks() -> List<Chunk> {
+  [first, _, pixels, last] = plain.chunks_for(sprite, indexes, true) else panic("there are four")
+  [
+    first,
+    Chunk { name: "gAMA", data: [0, 1, 2, 3] },
+    Chunk { name: "PLTE", data: "redredtansky" },
+    Chunk { name: "prVT", data: "unsafe to copy" },
+    plain.clear([0]),
+    pixels,
+    Chunk { name: "tEXt", data: "a note" },
+    last,
+  ]
+}
+
 fn with_tool(scene: fn()) {
   files: List<(Str, [u8])> = [("in.ppm", picture), ("other.pgm", "P5 1 1 255 a"), ("old", "old")]
   scenarios.run(main, autostart: false, files: files, scene)
@@ -29,6 +50,71 @@ fn printed_by(command: Str) -> List<u8> {
   expect done.exit_code == 0 and done.stderr == ""
   copy done.stdout.bytes
 }
+
+// What `pack` makes of a picture, with these options.
+fn packed_with(options: Str, file: [u8]) -> List<u8> {
+  expect run_command("pack {options} - made", input: file) == CommandResult {}
+  read_file_bytes("made") else panic("it was written")
+}
+
+// Packs a PNG with this chunk on each side of its pixels, and returns whether both came back.
+fn comes_back(name: Str) -> Bool {
+  bare = plain.chunks_for(Header { width: 2, height: 1, color_type: :gray, depth: :bits8 }, "ab")
+  [first, pixels, last] = bare else panic("there are three")
+  (before, after) = (Chunk { name, data: "before" }, Chunk { name, data: "after" })
+  file = plain.file_of([first, before, pixels, after, last])
+  expect packed_with("--strip", file) == packed_with("", plain.file_of(bare))
+
+  expect run_command("unpack - out.png", input: packed_with("", file)) == CommandResult {}
+  found = plain.chunks_of(read_file_bytes("out.png") else [])
+  if found.size == bare.size { return false }
+  expect found == [first, before, found[2], after, last]
+  true
+}
+
+// The command line.
+
+test "the help describes the tool, and each command's options" with scenarios {
+  unpack_help = """
+    usage: fewcolor unpack [options] PACKED PICTURE
+    restore the picture
+      --format NAME  write this format, not the one that was packed (one of png, netpbm)
+      -h, --help
+
+    """
+
+  with_tool(() => {
+    help = run_command("--help").stdout
+    expect help.contains("usage") and help.contains("PNG")
+    expect run_command("pack --help").stdout.contains("--strip")
+    expect run_command("unpack --help") == CommandResult { stdout: unpack_help }
+  })
+}
+
+test "a missing operand exits with 2" with scenarios {
+  with_tool(() => { expect run_command("pack in.ppm").exit_code == 2 })
+}
+
+test "only pack has --strip" with scenarios {
+  with_tool(() => {
+    write_file("packed", packed_picture())
+    refused = run_command("unpack --strip packed -")
+    expect refused.exit_code == 2 and refused.stdout == ""
+  })
+}
+
+test "only the option chooses a format, and only png or netpbm" with scenarios {
+  with_tool(() => {
+    write_file("packed", packed_picture())
+    expect run_command("unpack packed out.png") == CommandResult {}
+    expect read_file("out.png") == picture
+
+    refused = run_command("unpack --format {each("gif", "PNG", "ppm", "p")} packed -")
+    expect refused.exit_code == 2 and refused.stdout == ""
+  })
+}
+
+// Netpbm pictures.
 
 test "a picture comes back byte for byte" with scenarios {
   with_tool(() => {
@@ -100,82 +186,45 @@ test "bad input exits with 1, and leaves the output alone" with scenarios {
   })
 }
 
-test "the input is never overwritten" with scenarios {
+// PNGs.
+
+test "a PNG comes back with its indexes, its palette and its kept chunks" with scenarios {
   with_tool(() => {
-    expect run_command("{each("pack", "unpack")} in.ppm ./in.ppm")
-      == refusal(2, "the output would overwrite the input")
-    expect read_file("in.ppm") == picture
+    given = sprite_chunks()
+    write_file("sprite.pgm", plain.file_of(given))
+    expect run_command("pack {each("sprite.pgm", "-")} packed", input: plain.file_of(given))
+      == CommandResult {}
+    expect run_command("unpack {each("", "--format png ")}packed out.ppm") == CommandResult {}
+
+    file = read_file_bytes("out.ppm") else []
+    found = plain.chunks_of(file)
+    expect found[0].data == sprite.bytes() and plain.raster_in(file, sprite) == indexes
+    expect found[1..] == [given[1], given[2], given[4], found[4], given[6], given[7]]
   })
 }
 
-test "the output's partial file is refused as its input, but suits another output" with scenarios {
+// These are all the ancillary chunks of PNG's third edition and its registered extensions, except
+// tRNS and animation, which have rules of their own.
+test "each registered chunk comes back, unless it signs the file's bytes" with scenarios {
+  standard = "cHRM gAMA iCCP sBIT sRGB cICP mDCV cLLI tEXt zTXt iTXt bKGD hIST pHYs sPLT eXIf tIME"
+  extensions = "oFFs pCAL sCAL gIFg gIFt gIFx sTER fRAc dSIG"
   with_tool(() => {
-    (drawn, packed) = (picture.bytes.list(), packed_picture())
-    (command, hidden, output, given, wanted) = each(
-      ("pack", ".dots.fcp.9845eabc984d033a.saving~", "dots.fcp", drawn, packed),
-      ("unpack", ".out.pam.b851533d30d56eef.saving~", "out.pam", packed, drawn),
-    )
-
-    write_file(hidden, given)
-    expect run_command("{command} {hidden} {output}")
-      == refusal(2, "the input is the output's hidden, partial file, and would be deleted")
-    expect read_file_bytes(hidden) == given and read_file_bytes(output) is none
-
-    expect run_command("{command} {hidden} other") == CommandResult {}
-    expect read_file_bytes(hidden) == given and read_file_bytes("other") == wanted
+    for name in "{standard} {extensions}".words() { expect comes_back(name) == (name != "dSIG") }
   })
 }
 
-test "files that can't be read or written have their own exit codes" with scenarios {
+test "a bad PNG exits with 1, says what's wrong, and leaves the output alone" with scenarios {
   with_tool(() => {
-    expect run_command("pack x y") == refusal(2, `"x": no such file or folder`)
-    expect run_command("pack in.ppm x/y") == refusal(3, `"x/y": no such file or folder`)
-    expect run_command("pack old {each("x/y", "old/y")}").exit_code == 1
-    expect run_command("pack in.ppm").exit_code == 2
-    expect run_command("--help").stdout.contains("usage")
-    expect run_command("--help").stdout.contains("PNG")
+    file = plain.file_of(sprite_chunks())
+    expect run_command("pack - old", input: file[..each(8, 40, file.size - 1)])
+      == refusal(1, "standard input: the PNG ends too soon")
+    expect run_command("pack - -", input: file + [0])
+      == refusal(1, "standard input: there's more data after the PNG's end")
+    expect read_file("old") == "old"
   })
 }
 
-test "an output that can't even be looked up exits with 3" with scenarios {
-  with_tool(() => {
-    write_file("locked/other", "")
-    main_host().edit_disk(disk => disk.denied.push("locked/out"))
-    expect run_command("pack in.ppm locked/out") == refusal(3, `"locked/out": access is denied`)
-  })
-}
-
-test "whatever is wrong with a path, the exit code says which of the two it was" with scenarios {
-  with_tool(() => {
-    write_file("packed", packed_picture())
-    write_file("folder/denied", "")
-    main_host().edit_disk(disk => disk.denied.push("folder/denied"))
-    file_details.make_symlink("loop", "loop")
-
-    (command, input) = each(("pack", "in.ppm"), ("unpack", "packed"))
-    bad = each("no/folder", "old/file", "folder", "folder/denied", "loop", "n".repeat(300))
-    expect run_command("{command} {bad} {each("old", "new", "-")}").exit_code == 2
-    expect run_command("{command} {input} {bad}").exit_code == 3
-    expect run_command("{command} - {bad}", input: read_file_bytes(input) else []).exit_code == 3
-  })
-}
-
-test "whatever fails, the output is the old one or the new one" with scenarios {
-  set_time_limit(120s)
-  with_tool(() => {
-    write_file("packed", packed_picture())
-    check_all_or_nothing(
-      each("pack in.ppm old", "unpack packed old", "unpack --format png packed old")
-    )
-  })
-}
-
-test "two runs that write one file act as if one ran after the other" with scenarios {
-  with_tool(() => check_concurrent("pack in.ppm old", "pack other.pgm old"))
-}
-
-const steps = "P7\nWIDTH 5\nHEIGHT 2\nDEPTH 1\nMAXVAL 3\nTUPLTYPE GRAYSCALE\nENDHDR\n"
-const step_samples: List<u8> = [1, 2, 3, 3, 1, 2, 1, 1, 3, 2]
+// Changing the format.
 
 test "a Netpbm picture can be unpacked as a PNG, and that as Netpbm again" with scenarios {
   with_tool(() => {
@@ -206,80 +255,7 @@ test "a picture that a PNG can't hold is refused before anything is written" wit
   })
 }
 
-test "only the option chooses a format, and only png or netpbm" with scenarios {
-  with_tool(() => {
-    write_file("packed", packed_picture())
-    expect run_command("unpack packed out.png") == CommandResult {}
-    expect read_file("out.png") == picture
-
-    refused = run_command("unpack --format {each("gif", "PNG", "ppm", "p")} packed -")
-    expect refused.exit_code == 2 and refused.stdout == ""
-  })
-}
-
-test "the help says what --format does" with scenarios {
-  help = """
-    usage: fewcolor unpack [options] PACKED PICTURE
-    restore the picture
-      --format NAME  write this format, not the one that was packed (one of png, netpbm)
-      -h, --help
-
-    """
-
-  with_tool(() => {
-    expect run_command("unpack --help") == CommandResult { stdout: help }
-  })
-}
-
-const sprite = Header { width: 3, height: 2, color_type: :indexed, depth: :bits4 }
-const indexes: List<u8> = [3, 0, 0, 3, 1, 0]
-
-// It's interlaced, and its palette has a repeated entry and an unused one.
-fn sprite_chunks() -> List<Chunk> {
-  [first, _, pixels, last] = plain.chunks_for(sprite, indexes, true) else panic("there are four")
-  [
-    first,
-    Chunk { name: "gAMA", data: [0, 1, 2, 3] },
-    Chunk { name: "PLTE", data: "redredtansky" },
-    Chunk { name: "prVT", data: "unsafe to copy" },
-    Chunk { name: "tRNS", data: [0] },
-    pixels,
-    Chunk { name: "tEXt", data: "a note" },
-    last,
-  ]
-}
-
-test "a PNG comes back with its indexes, its palette and its kept chunks" with scenarios {
-  with_tool(() => {
-    given = sprite_chunks()
-    write_file("sprite.pgm", plain.file_of(given))
-    expect run_command("pack {each("sprite.pgm", "-")} packed", input: plain.file_of(given))
-      == CommandResult {}
-    expect run_command("unpack {each("", "--format png ")}packed out.ppm") == CommandResult {}
-
-    file = read_file_bytes("out.ppm") else []
-    found = plain.chunks_of(file)
-    expect found[0].data == sprite.bytes() and plain.raster_in(file, sprite) == indexes
-    expect found[1..] == [given[1], given[2], given[4], found[4], given[6], given[7]]
-  })
-}
-
-test "a bad PNG exits with 1, says what's wrong, and leaves the output alone" with scenarios {
-  with_tool(() => {
-    file = plain.file_of(sprite_chunks())
-    expect run_command("pack - old", input: file[..each(8, 40, file.size - 1)])
-      == refusal(1, "standard input: the PNG ends too soon")
-    expect run_command("pack - -", input: file + [0])
-      == refusal(1, "standard input: there's more data after the PNG's end")
-    expect read_file("old") == "old"
-  })
-}
-
-// What `pack` makes of a picture, with these options.
-fn packed_with(options: Str, file: [u8]) -> List<u8> {
-  expect run_command("pack {options} - made", input: file) == CommandResult {}
-  read_file_bytes("made") else panic("it was written")
-}
+// Leaving out a PNG's extras.
 
 test "--strip changes nothing for a picture that has no extras" with scenarios {
   with_tool(() => {
@@ -294,44 +270,6 @@ test "--strip changes nothing for a picture that has no extras" with scenarios {
     expect run_command("pack --strip dots.png bare.fcp") == CommandResult {}
     expect read_file_bytes("bare.fcp") == packed_with("", read_file_bytes("dots.png") else [])
     expect run_command("unpack --format netpbm bare.fcp -") == dots
-  })
-}
-
-// Packs a PNG with this chunk on each side of its pixels, and returns whether both came back.
-fn comes_back(name: Str) -> Bool {
-  bare = plain.chunks_for(Header { width: 2, height: 1, color_type: :gray, depth: :bits8 }, "ab")
-  [first, pixels, last] = bare else panic("there are three")
-  (before, after) = (Chunk { name, data: "before" }, Chunk { name, data: "after" })
-  file = plain.file_of([first, before, pixels, after, last])
-  expect packed_with("--strip", file) == packed_with("", plain.file_of(bare))
-
-  expect run_command("unpack - out.png", input: packed_with("", file)) == CommandResult {}
-  found = plain.chunks_of(read_file_bytes("out.png") else [])
-  if found.size == bare.size { return false }
-  expect found == [first, before, found[2], after, last]
-  true
-}
-
-test "a picture keeps its scale, its calibration and its stereo layout" with scenarios {
-  with_tool(() => { expect comes_back(each("sCAL", "pCAL", "sTER")) })
-}
-
-// These are all the ancillary chunks of PNG's third edition and its registered extensions, except
-// tRNS and animation, which have rules of their own.
-test "each registered chunk comes back, unless it signs the file's bytes" with scenarios {
-  standard = "cHRM gAMA iCCP sBIT sRGB cICP mDCV cLLI tEXt zTXt iTXt bKGD hIST pHYs sPLT eXIf tIME"
-  extensions = "oFFs pCAL sCAL gIFg gIFt gIFx sTER fRAc dSIG"
-  with_tool(() => {
-    for name in "{standard} {extensions}".words() { expect comes_back(name) == (name != "dSIG") }
-  })
-}
-
-test "only pack has --strip" with scenarios {
-  with_tool(() => {
-    expect run_command("pack --help").stdout.contains("--strip")
-    write_file("packed", packed_picture())
-    refused = run_command("unpack --strip packed -")
-    expect refused.exit_code == 2 and refused.stdout == ""
   })
 }
 
@@ -376,7 +314,7 @@ test "--strip refuses the same pictures, even for a chunk that it leaves out" wi
       plain.file_of([first, Chunk { name: "acTL" }, colors, pixels, last]),
       plain.file_of([first, colors, pixels, note, Chunk { name: "IDAT" }, last]),
       plain.file_of([first, colors, pixels, clear, last]),
-      plain.file_of([first, colors, Chunk { name: "tRNS", data: [255; 5] }, pixels, last]),
+      plain.file_of([first, colors, plain.clear([255; 5]), pixels, last]),
       plain.file_of([first, Chunk { name: "PLTE", data: "red" }, pixels, last]),
       copy "P5\n2 2\n255\nabc".bytes,
     ]
@@ -386,5 +324,80 @@ test "--strip refuses the same pictures, even for a chunk that it leaves out" wi
       expect refused.exit_code == 1 and refused.stdout == ""
       expect refused == run_command("pack - -", input: file)
     }
+  })
+}
+
+// Sparing the input, and writing the output whole.
+
+test "the input is never overwritten" with scenarios {
+  with_tool(() => {
+    expect run_command("{each("pack", "unpack")} in.ppm ./in.ppm")
+      == refusal(2, "the output would overwrite the input")
+    expect read_file("in.ppm") == picture
+  })
+}
+
+test "the output's partial file is refused as its input, but suits another output" with scenarios {
+  with_tool(() => {
+    (drawn, packed) = (picture.bytes.list(), packed_picture())
+    (command, hidden, output, given, wanted) = each(
+      ("pack", ".dots.fcp.9845eabc984d033a.saving~", "dots.fcp", drawn, packed),
+      ("unpack", ".out.pam.b851533d30d56eef.saving~", "out.pam", packed, drawn),
+    )
+
+    write_file(hidden, given)
+    expect run_command("{command} {hidden} {output}")
+      == refusal(2, "the input is the output's hidden, partial file, and would be deleted")
+    expect read_file_bytes(hidden) == given and read_file_bytes(output) is none
+
+    expect run_command("{command} {hidden} other") == CommandResult {}
+    expect read_file_bytes(hidden) == given and read_file_bytes("other") == wanted
+  })
+}
+
+test "whatever fails, the output is the old one or the new one" with scenarios {
+  set_time_limit(120s)
+  with_tool(() => {
+    write_file("packed", packed_picture())
+    check_all_or_nothing(
+      each("pack in.ppm old", "unpack packed old", "unpack --format png packed old")
+    )
+  })
+}
+
+test "two runs that write one file act as if one ran after the other" with scenarios {
+  with_tool(() => check_concurrent("pack in.ppm old", "pack other.pgm old"))
+}
+
+// Files that can't be read or written.
+
+test "files that can't be read or written have their own exit codes" with scenarios {
+  with_tool(() => {
+    expect run_command("pack x y") == refusal(2, `"x": no such file or folder`)
+    expect run_command("pack in.ppm x/y") == refusal(3, `"x/y": no such file or folder`)
+    expect run_command("pack old {each("x/y", "old/y")}").exit_code == 1
+  })
+}
+
+test "an output that can't even be looked up exits with 3" with scenarios {
+  with_tool(() => {
+    write_file("locked/other", "")
+    main_host().edit_disk(disk => disk.denied.push("locked/out"))
+    expect run_command("pack in.ppm locked/out") == refusal(3, `"locked/out": access is denied`)
+  })
+}
+
+test "whatever is wrong with a path, the exit code says which of the two it was" with scenarios {
+  with_tool(() => {
+    write_file("packed", packed_picture())
+    write_file("folder/denied", "")
+    main_host().edit_disk(disk => disk.denied.push("folder/denied"))
+    file_details.make_symlink("loop", "loop")
+
+    (command, input) = each(("pack", "in.ppm"), ("unpack", "packed"))
+    bad = each("no/folder", "old/file", "folder", "folder/denied", "loop", "n".repeat(300))
+    expect run_command("{command} {bad} {each("old", "new", "-")}").exit_code == 2
+    expect run_command("{command} {input} {bad}").exit_code == 3
+    expect run_command("{command} - {bad}", input: read_file_bytes(input) else []).exit_code == 3
   })
 }
