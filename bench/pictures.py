@@ -1,14 +1,16 @@
 """Draws the pictures that bench/run.py times. Each function returns a Netpbm file's bytes."""
 import math
+import pathlib
 import random
+import sys
 
-BAYER = [0, 8, 2, 10, 12, 4, 14, 6, 3, 11, 1, 9, 15, 7, 13, 5]
+sys.path.append(str(pathlib.Path(__file__).resolve().parent.parent / "test"))
+from drawings import bayer, netpbm, stripes
 
 
 def rgba(side, numbers, colors):
-    header = f"P7\nWIDTH {side}\nHEIGHT {side}\nDEPTH 4\nMAXVAL 255\nTUPLTYPE RGB_ALPHA\nENDHDR\n"
     colors = [bytes(color) for color in colors]
-    return header.encode() + b"".join(b"".join(map(colors.__getitem__, row)) for row in numbers)
+    return netpbm(side, side, 4, b"".join(b"".join(map(colors.__getitem__, row)) for row in numbers))
 
 
 def opaque(rng, count):
@@ -79,26 +81,26 @@ def dither(side=4096):
     rows = []
     for y in range(side):
         base = 120 + 24 * math.cos(y / 230)
-        limits = [BAYER[y % 4 * 4 + x % 4] if (x // 256 + y // 256) % 3 else 4 + (x + y) % 2 * 8
+        limits = [bayer(x, y) if (x // 256 + y // 256) % 3 else 4 + (x + y) % 2 * 8
                   for x in range(side)]
         rows.append([int(base + a + s + limit) >> 4 for a, s, limit in zip(across, slanted[y:], limits)])
     return rgba(side, rows, opaque(random.Random(3), 16))
 
 
 def tiny():
-    return b"P6\n2 2\n255\nredskyskyred"
+    return netpbm(2, 2, 3, b"redskyskyred")
 
 
 def noise():
-    return b"P6\n1000 1000\n255\n" + random.Random(4).randbytes(3_000_000)
+    return netpbm(1000, 1000, 3, random.Random(4).randbytes(3_000_000))
 
 
 def tall():
-    return b"P5\n1 4194304\n255\n" + (b"\0" * 1000 + b"\1" * 24) * 4096
+    return stripes(1, 1 << 22)
 
 
 def wide():
-    return b"P5\n4194304 1\n255\n" + (b"\0" * 1000 + b"\1" * 24) * 4096
+    return stripes(1 << 22, 1)
 
 
 LOAD = [diagram, tile_map, dither]

@@ -8,12 +8,10 @@ import pathlib
 import shutil
 import subprocess
 
-PROGRAM = os.environ["PROGRAM"]
-PICTURE = b"P5\n2 1\n255\nab"
+from drawings import netpbm
+from tool import PROGRAM, run, succeed
 
-
-def pack(picture):
-    return subprocess.run([PROGRAM, "pack", "-", "-"], input=picture, capture_output=True, check=True).stdout
+PICTURE = netpbm(2, 1, 1, b"ab")
 
 
 def files():
@@ -24,10 +22,10 @@ def files():
 def left_by_killed_run(output):
     before = set(files())
     for _ in range(20):
-        with subprocess.Popen([PROGRAM, "unpack", "--format", "png", "slow.fcp", output]) as run:
-            while run.poll() is None and before == set(pathlib.Path("runs").rglob("*")):
+        with subprocess.Popen([PROGRAM, "unpack", "--format", "png", "slow.fcp", output]) as process:
+            while process.poll() is None and before == set(pathlib.Path("runs").rglob("*")):
                 pass
-            run.kill()
+            process.kill()
         [left] = set(files()) - before
         if not os.path.exists(output):
             return left
@@ -35,9 +33,9 @@ def left_by_killed_run(output):
     raise AssertionError(f"no run left a partial file for {output}")
 
 
-def run(command, operand, source, output):
+def run_with_stdin(command, operand, source, output):
     with open(source, "rb") as stdin:
-        return subprocess.run([PROGRAM, command, operand, output], stdin=stdin, capture_output=True)
+        return run(command, operand, output, stdin=stdin)
 
 
 def check(partial, output):
@@ -48,13 +46,13 @@ def check(partial, output):
         before = files()
         for operand, source in [(partial, os.devnull), (link, os.devnull), ("-", partial), ("-", link),
                                 ("/dev/stdin", partial)]:
-            done = run(command, operand, source, output)
+            done = run_with_stdin(command, operand, source, output)
             assert files() == before, f"{command} {operand} {output} changed the files"
             assert done.returncode == 2 and b"partial" in done.stderr, done
 
             # Any other output is written as usual, even one with the same name.
             for other in ["runs/other", pathlib.Path("elsewhere", os.path.basename(output))]:
-                done = run(command, operand, source, other)
+                done = run_with_stdin(command, operand, source, other)
                 assert done.returncode == 0 and not done.stderr, done
                 assert pathlib.Path(other).read_bytes() == wanted
                 os.remove(other)
@@ -62,15 +60,15 @@ def check(partial, output):
 
         # A hard link may be refused or not, but it has to stay.
         os.link(partial, hard)
-        run(command, hard, os.devnull, output)
+        run_with_stdin(command, hard, os.devnull, output)
         assert hard.read_bytes() == given
         hard.unlink()
         pathlib.Path(os.path.realpath(output)).unlink(missing_ok=True)
     link.unlink()
 
 
-PACKED = pack(PICTURE)
-pathlib.Path("slow.fcp").write_bytes(pack(b"P5\n8192 8192\n255\n" + bytes(1 << 26)))
+PACKED = succeed("pack", "-", "-", input=PICTURE)
+succeed("pack", "-", "slow.fcp", input=netpbm(8192, 8192, 1, bytes(1 << 26)))
 os.mkdir("elsewhere")
 
 NAMES = ["out.pam", "Ünï.PAM", ".a-2.b", "a.", os.fsdecode(b"a\xffb"), "n" * 222, "n" * 255, "a" + "é" * 120,

@@ -2,31 +2,21 @@
 """Checks $PROGRAM's PNG files against a reader and a writer that are built on Python's zlib."""
 import collections
 import math
-import os
+import pathlib
 import random
 import struct
-import subprocess
 import zlib
 
-PROGRAM = os.environ["PROGRAM"]
+from drawings import MAX_SIDE, netpbm, stripes
+from tool import output, pipe, succeed
+
 SIGNATURE = b"\x89PNG\r\n\x1a\n"
-MAX_SIDE = 1 << 24
 CHANNELS = {0: 1, 2: 3, 3: 1, 4: 2, 6: 4}
 DEPTHS = {0: [1, 2, 4, 8, 16], 2: [8, 16], 3: [1, 2, 4, 8], 4: [8, 16], 6: [8, 16]}
 ADAM7 = [(0, 0, 8, 8), (4, 0, 8, 8), (0, 4, 4, 8), (2, 0, 4, 4), (0, 2, 2, 4), (1, 0, 2, 2), (0, 1, 1, 2)]
 
 Header = collections.namedtuple("Header", "width height depth color_type")
 rng = random.Random(1)
-
-
-def run(data, *command):
-    return subprocess.run([PROGRAM, *command, "-", "-"], input=data, capture_output=True, timeout=60)
-
-
-def output(data, *command):
-    done = run(data, *command)
-    assert done.returncode == 0, done.stderr
-    return done.stdout
 
 
 def png(header, stream, before=(), after=(), interlaced=0, idat_size=1 << 30):
@@ -116,11 +106,7 @@ def as_netpbm(header, pixels, palette, clear):
         flat, top = [(*palette[3 * i:3 * i + 3], *alphas[i]) for i, in flat], 255
     elif clear:
         flat = [(*pixel, 0 if pixel == clear else top) for pixel in flat]
-    size, count = (header.width, header.height), len(flat[0])
-    pam = b"P7\nWIDTH %d\nHEIGHT %d\nDEPTH %d\nMAXVAL %d\nTUPLTYPE %s_ALPHA\nENDHDR\n"
-    start = (b"P%d\n%d %d\n%d\n" % (5 + count // 3, *size, top) if count % 2
-             else pam % (*size, count, top, b"RGB" if count == 4 else b"GRAYSCALE"))
-    return start + row_of(flat, 16 if top > 255 else 8)
+    return netpbm(header.width, header.height, len(flat[0]), row_of(flat, 16 if top > 255 else 8), top)
 
 
 def check_round_trip(header, interlaced, has_trns):
@@ -157,7 +143,7 @@ def check_forged_stream(header, stream):
     forged = bytearray(stream)
     forged[rng.randrange(rng.choice([40, len(forged)]))] ^= 1 << rng.randrange(8)
     expected = 0 if inflated(forged) == inflated(stream) else 1
-    assert run(png(header, bytes(forged)), "pack").returncode == expected, forged.hex()
+    assert pipe(png(header, bytes(forged)), "pack").returncode == expected, forged.hex()
 
 
 def check_sizes(name, header, pixels):
@@ -186,17 +172,15 @@ def sprite_sheet(color_size, weights):
     return [[pixel for tile in band for pixel in tile[y]] for band in bands for y in range(16)]
 
 
-def check_large(header):
-    """Files take the paths for several cores. The stripes repeat the Netpbm tests' own."""
-    stripes = (b"\0" * 1000 + b"\1" * 24) * (header.width * header.height // 1024)
-    netpbm = b"P5\n%d %d\n255\n" % header[:2] + stripes
-    with open("large.fcp", "wb") as file:
-        file.write(output(netpbm, "pack"))
-    subprocess.run([PROGRAM, "unpack", "--format", "png", "large.fcp", "large.png"], check=True)
-    subprocess.run([PROGRAM, "pack", "large.png", "large.fcp"], check=True)
-    with open("large.png", "rb") as picture, open("large.fcp", "rb") as packed:
-        assert len(chunks_and_lines(picture.read())[1]) == len(stripes) + header.height
-        assert output(packed.read(), "unpack", "--format", "netpbm") == netpbm
+def check_large(width, height):
+    """Files take the paths for several cores."""
+    picture = stripes(width, height)
+    pathlib.Path("large.fcp").write_bytes(output(picture, "pack"))
+    succeed("unpack", "--format", "png", "large.fcp", "large.png")
+    succeed("pack", "large.png", "large.fcp")
+    _, lines = chunks_and_lines(pathlib.Path("large.png").read_bytes())
+    assert len(lines) == (1 + width) * height
+    assert output(pathlib.Path("large.fcp").read_bytes(), "unpack", "--format", "netpbm") == picture
 
 
 for color_type, depths in DEPTHS.items():
@@ -223,12 +207,12 @@ for color_type in [0, 2, 6]:
         check_sizes(f"a sheet of type {color_type} in {weights}", Header(192, 128, 8, color_type),
                     sprite_sheet(CHANNELS[color_type], weights))
 
-for sides in [(MAX_SIDE, 1), (1, MAX_SIDE), (4000, 4096)]:
-    check_large(Header(*sides, 8, 0))
+for width, height in [(MAX_SIDE, 1), (1, MAX_SIDE), (4000, 4096)]:
+    check_large(width, height)
 
 # The largest header over 64 MB of data, and one pixel with 64 MB too much.
 zeros = zlib.compress(bytes(1 << 26))
 for interlaced in [0, 1]:
     for side, message in [(MAX_SIDE, b"too few"), (1, b"too many")]:
-        refused = run(png(Header(side, side, 16, 6), zeros, interlaced=interlaced), "pack")
+        refused = pipe(png(Header(side, side, 16, 6), zeros, interlaced=interlaced), "pack")
         assert refused.returncode == 1 and message in refused.stderr, refused.stderr

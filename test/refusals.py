@@ -1,9 +1,9 @@
 #!/usr/bin/env python3
 """Checks that $PROGRAM refuses a wrong input by its start, and doesn't hold the rest in memory."""
-import os
 import subprocess
 
-PROGRAM = os.environ["PROGRAM"]
+from tool import PROGRAM
+
 MEGABYTE = 1 << 20
 
 

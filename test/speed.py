@@ -2,20 +2,22 @@
 """Checks that $PROGRAM writes a PNG in at most twice the time of the two usual steps: unpacking to
 Netpbm, and compressing the rows with zlib's defaults on one core.
 
-Other scripts share the cores with this one, so it measures processor time. A PNG's three attempts run
-side by side, which allows three times as much of that. With --full, which slow/speed.sh gives, the
-pictures are larger and it goes by the clock.
+Other scripts share the cores with this one, so it measures processor time. A PNG's three attempts
+run side by side, which allows three times as much of that. With --full, which slow/speed.sh gives,
+the pictures are larger and it goes by the clock.
+
+It needs an optimized build, so give `stet test --scripts` the flag --thorough, as the gate does.
 """
 import math
-import os
 import random
 import resource
-import subprocess
 import sys
 import time
 import zlib
 
-PROGRAM = os.environ["PROGRAM"]
+from drawings import pam
+from tool import succeed
+
 IS_FULL = sys.argv[1:] == ["--full"]
 SIDE, LIMIT = (4096, 2) if IS_FULL else (1024, 2 * 3)
 GREENS = [b"\x0f\x38\x0f\xff", b"\x30\x62\x30\xff", b"\x8b\xac\x0f\xff", b"\x9b\xbc\x0f\xff"]
@@ -35,14 +37,13 @@ def timed(work):
 
 
 def unpack(format):
-    subprocess.run([PROGRAM, "unpack", "--format", format, "packed", "out"], check=True)
+    succeed("unpack", "--format", format, "packed", "out")
 
 
 def check(name, rows, color_size):
     depth, top = (color_size, 255) if color_size <= 4 else (color_size // 2, 65535)
-    header = b"P7\nWIDTH %d\nHEIGHT %d\nDEPTH %d\nMAXVAL %d\nENDHDR\n"
-    picture = header % (len(rows[0]) // color_size, len(rows), depth, top) + b"".join(rows)
-    subprocess.run([PROGRAM, "pack", "-", "packed"], input=picture, check=True)
+    picture = pam(len(rows[0]) // color_size, len(rows), depth, b"".join(rows), top)
+    succeed("pack", "-", "packed", input=picture)
 
     # A usual writer filters away a row that repeats the one above.
     lines = b"".join(b"\2" + bytes(len(row)) if row == above else b"\0" + row
