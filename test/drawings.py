@@ -1,4 +1,5 @@
 """Draws pictures for the scripts in this folder, and has the parts that bench/pictures.py shares."""
+import math
 import random
 
 MAX_SIDE = 1 << 24
@@ -57,3 +58,23 @@ def patchwork(side):
         return (dither, (x + y) % 2, x // 50 % 3)[kind]
 
     return netpbm(side, side, 1, bytes(shade(x, y) for y in range(side) for x in range(side)))
+
+
+def line_chart(width, height):
+    """A curve over shaded bars and a grid, as rows of RGB tuples."""
+    def color(x, y):
+        if abs(y - 100 - 60 * math.sin(x / 30)) < 1.5:
+            return (200, 0, 0)
+        if x % 40 < 28 and y > x // 40 * 67 % 180:
+            return (40, 90, 100 + y // 2)
+        return (200, 200, 200) if x % 50 == 0 or y % 25 == 0 else (255, 255, 255)
+
+    return [[color(x, y) for x in range(width)] for y in range(height)]
+
+
+def sprite_sheet(rng, color_size, weights):
+    """192x128 pixels of six random tiles, as rows of tuples. Each weight is for one color."""
+    colors = [tuple(rng.randbytes(color_size)) for _ in weights]
+    tiles = [[rng.choices(colors, weights, k=16) for _ in range(16)] for _ in range(6)]
+    bands = [rng.choices(tiles, k=12) for _ in range(8)]
+    return [[pixel for tile in band for pixel in tile[y]] for band in bands for y in range(16)]
